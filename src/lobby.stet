@@ -1,0 +1,91 @@
+// The state that all connections share: the rooms, and what each client has yet to be sent.
+// A change runs on a draft, so if it fails or panics, the state stays as it was.
+import shared_state { SharedState, Table, Tx, Visitor }
+import tasks
+import ./command { Name }
+import ./refusal { Refusal }
+import ./room { ClientId, Message, Room }
+
+const max_outbox_size = 64 << 10  // A client that falls further behind than this is disconnected.
+const output_added = tasks.Notify.new()
+
+pub shared port Shared = SharedState<Lobby>
+
+// What a client has yet to be sent. If `is_last` is set, its connection ends after that.
+pub data Outbox { text: Text = "", is_last: Bool = false }
+
+type Client { outbox: Outbox = Outbox {}, room: Name? = none }
+
+pub type Lobby {
+  rooms: Table<Name, Room> = Table(),
+  clients: Table<ClientId, Client> = Table(),
+  connections_opened: Int = 0,
+}
+
+fn Lobby.visit_tables(edit self, edit visitor: Visitor) {
+  @rooms.visit(edit visitor)
+  @clients.visit(edit visitor)
+}
+
+pub fn new() -> SharedState<Lobby> { shared_state.new(Lobby {}, Lobby.visit_tables) }
+
+// Is woken whenever the client's outbox grows.
+pub fn output_signal(client: ClientId) -> tasks.Notify { output_added.derive(Int(client)) }
+
+pub fn Lobby.connect(edit self) -> ClientId {
+  @connections_opened += 1
+  client = ClientId(@connections_opened)
+  @clients.put(client, Client {})
+  client
+}
+
+pub fn Lobby.disconnect(edit self, edit tx: Tx, client: ClientId) {
+  if @clients.at(client).room is some(room_name) {
+    @change_room(edit tx, room_name, (room, mail) => room.disconnect(edit mail, client))
+  }
+
+  @clients.remove(client)
+}
+
+pub fn Lobby.join(edit self, edit tx: Tx, client: ClientId, room_name: Name, player: Name) {
+  if @clients.at(client).room is not none { fail Refusal.already_seated }
+  if not @rooms.has(room_name) { @rooms.put(room_name, Room.new()) }
+
+  @change_room(edit tx, room_name, (room, mail) => room.join(edit mail, client, player))
+  @clients.at_to_edit(client).room = room_name
+}
+
+// Changes a room, delivers what it has to say, and closes it if that left it empty.
+fn Lobby.change_room<E>(
+  edit self,
+  edit tx: Tx,
+  room_name: Name,
+  change: fn(edit Room, edit List<Message>) fails E,
+) fails E {
+  var mail = List<Message>()
+  change(edit @rooms.at_to_edit(room_name), edit mail)
+  if @rooms.at(room_name).is_empty() { @rooms.remove(room_name) }
+  for message in mail { @tell(edit tx, message.to, message.text) }
+}
+
+// Adds one or more lines to a client's outbox.
+pub fn Lobby.tell(edit self, edit tx: Tx, client: ClientId, text: Str) {
+  edit outbox = @clients.at_to_edit(client).outbox
+  if outbox.is_last { return }
+  outbox.is_last = outbox.text.size + text.size > max_outbox_size
+  outbox.text.add(if outbox.is_last { "You fell too far behind.\n" } else { "{text}\n" })
+  tx.wake_all(output_signal(client))
+}
+
+pub fn Lobby.has_output(self, client: ClientId) -> Bool { @clients.at(client).outbox.text != "" }
+
+pub fn Lobby.take_outbox(edit self, client: ClientId) -> Outbox {
+  edit outbox = @clients.at_to_edit(client).outbox
+  replace(edit outbox, Outbox { is_last: outbox.is_last })
+}
+
+// Sends a last line, after which the client's connection ends.
+pub fn Lobby.dismiss(edit self, edit tx: Tx, client: ClientId, text: Str) {
+  @tell(edit tx, client, text)
+  @clients.at_to_edit(client).outbox.is_last = true
+}

@@ -1,0 +1,68 @@
+// Handles one connection: it reads each line, runs it, and sends what's in the client's outbox.
+import net
+import shared_state
+import tasks
+import server/listener
+import ./command
+import ./lobby { Shared }
+import ./room { ClientId }
+
+const max_line_size = 256
+
+pub const options: listener.Options = listener.Options {
+  idle_timeout: 30m,  // People read the rules, and wait for friends and for their turn.
+  shutdown_timeout: 4s,
+  files_per_connection: 0,
+  memory_per_connection: 160 << 10,  // A full outbox, another that's being sent, and a room.
+  limits: tasks.Limits { cpu: :per_slice(10s), memory: 4 << 20 },
+}
+
+// However the connection ends, even in a panic, its Visit is dropped, and that runs the cleanup.
+unique type Visit { client: ClientId } cleanup disconnect(client)
+
+fn disconnect(client: ClientId) {
+  shared_state.change(Shared, (state, tx) => state.disconnect(edit tx, client))
+}
+
+pub fn handle_connection(edit connection: listener.Connection) {
+  visit = Visit { client: shared_state.change(Shared, (state, _) => state.connect()) }
+  connection.send("Welcome to Ice for the Summer. Type: join TABLE NAME\n")
+  loop {
+    outbox = shared_state.change(Shared, (state, _) => state.take_outbox(visit.client))
+    connection.send(outbox.text)
+    if outbox.is_last { return }
+
+    connection.mark_idle()  // A shutdown doesn't wait for a connection that is between commands.
+    line = connection.read_line_or(
+      max_line_size,
+      lobby.output_signal(visit.client),
+      () => shared_state.read(Shared, state => state.has_output(visit.client)),
+    ) else continue
+
+    run_line(visit.client, line) catch refusal {
+      shared_state.change(
+        Shared,
+        (state, tx) => state.tell(edit tx, visit.client, "Sorry. {refusal.reason}"),
+      )
+    }
+  }
+}
+
+fn run_line(client: ClientId, line: [u8]) {
+  request = command.parse(line) else return
+  shared_state.change(Shared, (state, tx) => match request {
+    :join(room_name, player) => state.join(edit tx, client, room_name, player)
+    :quit => state.dismiss(edit tx, client, "Goodbye.")
+  })
+}
+
+// The listener calls this whenever a connection ends, unless handle_connection returned normally.
+pub fn send_goodbye(socket: net.Conn, reason: listener.EndReason) {
+  match reason {
+    :full => _ = Net.write(socket, "The server is full.\n")
+    :draining => _ = Net.write(socket, "The server is shutting down.\n")
+    :idle => _ = Net.write(socket, "You were silent for too long.\n")
+    :too_long => _ = Net.write(socket, "That line was too long.\n")
+    :stopped(_) | :closed | :aborted => {}
+  }
+}
