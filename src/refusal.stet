@@ -1,10 +1,16 @@
 // Every reason for turning a line down, with what its sender is told.
 
-pub table Refusal | reason: Str {
-  not_a_command   | "That isn't a command."
-  bad_join        | "Write it as: join TABLE NAME"
-  bad_name        | "A name is 1 to 12 letters or digits."
-  already_seated  | "You already have a seat."
-  table_full      | "That table is full."
-  name_taken      | "That name is taken."
+pub table Refusal  | reason: Str {
+  not_a_command    | "That isn't a command."
+  bad_join         | "Write it as: join TABLE NAME"
+  bad_name         | "A name is 1 to 12 letters or digits."
+  already_seated   | "You already have a seat."
+  table_full       | "That table is full."
+  name_taken       | "That name is taken."
+  no_such_pond     | "There is no such pond."
+  pond_in_use      | "That pond is in use."
+  not_enough_water | "The channel hasn't that much water left."
+  wall_finished    | "That wall is as high as it goes."
+  no_ice           | "That pond has no ice."
+  not_your_ice     | "That ice isn't yours."
 }

@@ -1,9 +1,8 @@
 // One table of players. The code calls it a room, since `table` is a word of the language.
 // Nothing here does any input or output: what the players should be told goes into a list.
 import ./command { Name }
+import ./players { max_players }
 import ./refusal { Refusal }
-
-const max_players = 4
 
 // Identifies one connection. It's never used for another.
 pub type ClientId = distinct Int
