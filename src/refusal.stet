@@ -13,4 +13,8 @@ pub table Refusal  | reason: Str {
   wall_finished    | "That wall is as high as it goes."
   no_ice           | "That pond has no ice."
   not_your_ice     | "That ice isn't yours."
+  no_such_column   | "There is no such column."
+  straw_full       | "That column holds no more straw."
+  no_block         | "You have no block in that column."
+  block_covered    | "Your block has another on top of it."
 }

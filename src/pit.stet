@@ -1,0 +1,139 @@
+// The pit that everyone's ice shares: one row of stacks, seen from the side.
+import ./players { Player, PlayerCount }
+import ./refusal { Refusal }
+import ./weather { Heat }
+
+pub const fresh_kg = 30
+pub const max_straw = 2
+
+// What an exposed side loses at the lowest heat. Each bale of straw saves one kilogram of it.
+pub const bare_side_kg = 3
+
+pub type Weight = Int where 0 <= it <= fresh_kg
+pub type Bales = Int where 0 <= it <= max_straw
+
+pub data Block { owner: Player, kg: Weight }
+
+// The blocks go from the floor up, so none can hang in the air.
+pub data Stack { blocks: List<Block> = [], straw: Bales = 0 }
+
+pub type Pit { pub readonly stacks: List<Stack> }
+
+pub fn Pit.new(players: PlayerCount) -> Pit {
+  Pit { stacks: List.filled(2 * players + 1, Stack {}) }
+}
+
+pub fn Pit.is_empty(self) -> Bool { @stacks.all(stack => stack.blocks.is_empty()) }
+
+pub fn Pit.has_column(self, column: Size) -> Bool { column < @stacks.size }
+
+// Puts a fresh block on top of a stack.
+pub fn Pit.stack(edit self, owner: Player, column: Size) {
+  require @has_column(column)
+
+  @stacks[column].blocks.push(Block { owner, kg: fresh_kg })
+}
+
+// Straw protects a whole stack, including other players' blocks and those that come later.
+pub fn Pit.pack_straw(edit self, column: Size) {
+  claim if fails { self == old self }
+
+  if not @has_column(column) { fail Refusal.no_such_column }
+  if @stacks[column].straw == max_straw { fail Refusal.straw_full }
+  @stacks[column].straw += 1
+}
+
+// Returns the columns that have one of the player's blocks on top.
+pub fn Pit.uncovered(self, player: Player) -> List<Size> {
+  var columns = List<Size>()
+  for column, stack in @stacks {
+    if stack.blocks.last() is some(top) and top.owner == player { columns.push(column) }
+  }
+
+  columns
+}
+
+// Takes the seller's block off the top of a stack. Apart from melting, ice has no other way out.
+pub fn Pit.take_top(edit self, seller: Player, column: Size) -> Block {
+  claim succeeds == (column < (old @stacks).size and is_on_top(old @stacks[column], seller))
+
+  // The block that leaves was the top one, and nothing else in the pit changes.
+  claim if succeeds {
+    result.owner == seller and old @stacks[column].blocks == @stacks[column].blocks + [result]
+  }
+
+  claim @stacks.size == (old @stacks).size
+  claim every other, stack in @stacks { other == column or stack == (old @stacks)[other] }
+  claim if fails { self == old self }
+
+  if not @has_column(column) { fail Refusal.no_such_column }
+  edit blocks = @stacks[column].blocks
+  if not blocks.any(block => block.owner == seller) { fail Refusal.no_block }
+  if blocks[blocks.size - 1].owner != seller { fail Refusal.block_covered }
+  blocks.remove(blocks.size - 1)
+}
+
+pub spec fn is_on_top(stack: Stack, player: Player) -> Bool {
+  stack.blocks.last() is some(top) and top.owner == player
+}
+
+// Counts which of a block's top, left and right have no block against them. The pit's own walls
+// give no cover, so its outer blocks melt first.
+pub fn Pit.exposed_sides(self, column: Size, level: Size) -> Int {
+  require @has_column(column)
+  claim result == open_sides(@stacks, column, level)
+
+  var sides = 3
+  if level + 1 < @stacks[column].blocks.size { sides -= 1 }
+  if column > 0 and level < @stacks[column - 1].blocks.size { sides -= 1 }
+  if column + 1 < @stacks.size and level < @stacks[column + 1].blocks.size { sides -= 1 }
+  sides
+}
+
+// All blocks melt at once, as they stood beforehand. Then those above a block that's gone settle.
+pub fn Pit.melt(edit self, heat: Heat) {
+  claim @stacks.size == (old @stacks).size
+  claim every column, stack in @stacks {
+    stack.blocks == (old self).thawed(column, heat).filter(block => block.kg > 0)
+  }
+
+  @stacks = List.filled_by(@stacks.size, column => Stack {
+    blocks: @thawed(column, heat).filter(block => block.kg > 0),
+    straw: @stacks[column].straw,
+  })
+}
+
+// Returns a stack's blocks as the heat would leave them, with a weight of 0 for any that's gone.
+fn Pit.thawed(self, column: Size, heat: Heat) -> List<Block> {
+  require @has_column(column)
+  claim result.size == @stacks[column].blocks.size
+  claim every level, block in @stacks[column].blocks {
+    loss = open_sides(@stacks, column, level) * (3 - @stacks[column].straw) * heat
+    result[level].owner == block.owner and result[level].kg == max(block.kg - loss, 0)
+  }
+
+  // Ice never grows, a block that's enclosed loses nothing, and no straw saves one that isn't.
+  claim every level, block in @stacks[column].blocks {
+    if open_sides(@stacks, column, level) == 0 or block.kg == 0 {
+      result[level].kg == block.kg
+    } else {
+      result[level].kg < block.kg
+    }
+  }
+
+  stack = @stacks[column]
+  kg_per_side = (bare_side_kg - stack.straw) * heat
+  List.filled_by(stack.blocks.size, level => {
+    block = stack.blocks[level]
+    Block { ..block, kg: max(block.kg - @exposed_sides(column, level) * kg_per_side, 0) }
+  })
+}
+
+// The melting rule is stated with these, which see where the blocks are but not whose they are.
+spec fn open_sides(stacks: [Stack], column: Int, level: Int) -> Int {
+  air(stacks, column - 1, level) + air(stacks, column + 1, level) + air(stacks, column, level + 1)
+}
+
+spec fn air(stacks: [Stack], column: Int, level: Int) -> Int {
+  if 0 <= column < stacks.size and level < stacks[column].blocks.size { 0 } else { 1 }
+}
