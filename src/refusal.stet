@@ -1,20 +1,23 @@
 // Every reason for turning a line down, with what its sender is told.
 
-pub table Refusal  | reason: Str {
-  not_a_command    | "That isn't a command."
-  bad_join         | "Write it as: join TABLE NAME"
-  bad_name         | "A name is 1 to 12 letters or digits."
-  already_seated   | "You already have a seat."
-  table_full       | "That table is full."
-  name_taken       | "That name is taken."
-  no_such_pond     | "There is no such pond."
-  pond_in_use      | "That pond is in use."
-  not_enough_water | "The channel hasn't that much water left."
-  wall_finished    | "That wall is as high as it goes."
-  no_ice           | "That pond has no ice."
-  not_your_ice     | "That ice isn't yours."
-  no_such_column   | "There is no such column."
-  straw_full       | "That column holds no more straw."
-  no_block         | "You have no block in that column."
-  block_covered    | "Your block has another on top of it."
+pub table Refusal    | reason: Str {
+  not_a_command      | "That isn't a command."
+  bad_join           | "Write it as: join TABLE NAME"
+  bad_name           | "A name is 1 to 12 letters or digits."
+  already_seated     | "You already have a seat."
+  table_full         | "That table is full."
+  name_taken         | "That name is taken."
+  no_such_pond       | "There is no such pond."
+  pond_in_use        | "That pond is in use."
+  not_enough_water   | "The channel hasn't that much water left."
+  wall_finished      | "That wall is as high as it goes."
+  no_ice             | "That pond has no ice."
+  not_your_ice       | "That ice isn't yours."
+  no_such_column     | "There is no such column."
+  straw_full         | "That column holds no more straw."
+  no_block           | "You have no block in that column."
+  block_covered      | "Your block has another on top of it."
+  wrong_column_count | "Name one column for each block, or one for all of them."
+  no_game            | "No game is under way."
+  not_your_turn      | "It isn't your turn."
 }

@@ -1,0 +1,160 @@
+// One game: whose turn it is, what each move does, and what the weather does between rounds.
+// A round is a winter's day, in which each player places their workers, one at a turn.
+import ./pit { Pit }
+import ./players { Player, PlayerCount }
+import ./refusal { Refusal }
+import ./weather { Frost, Sky, Year, winter_days }
+import ./yard { Depth, Yard }
+
+pub const workers_per_round = 3
+
+pub type DayNumber = Int where 0 <= it < winter_days
+pub type Phase = winter(day: DayNumber) | over
+
+// Ponds and columns are counted from 0.
+pub type Move =
+  | water(pond: Size, depth: Depth)
+  | wall(pond: Size)
+  | cut(pond: Size, columns: List<Size>)  // a column for each block, or one for all of them
+  | straw(column: Size)
+  | pass
+
+// What became of a pond's water overnight.
+pub data Batch { pond: Size, owner: Player, depth: Depth, has_frozen: Bool }
+
+// Something that happened, for the players to be told.
+pub type Event =
+  | filled(player: Player, pond: Size, depth: Depth)
+  | raised(player: Player, pond: Size, height: Int)
+  | stacked(player: Player, pond: Size, columns: List<Size>)
+  | packed(player: Player, column: Size)
+  | passed(player: Player)
+  | night(frost: Frost, batches: List<Batch>)
+  | morning(day: DayNumber, supply: Size, sky: Sky?)
+
+pub type Game {
+  year: Year,  // This is private, since it has the rolls that are still to come.
+  pub readonly players: PlayerCount,
+  pub readonly phase: Phase = :winter(0),
+  pub readonly turn: Player = 0,
+  pub readonly workers: List<Size>,  // how many each player has left in this round
+  pub readonly yard: Yard,
+  pub readonly pit: Pit,
+}
+
+pub fn Game.new(players: PlayerCount, year: Year) -> Game {
+  Game {
+    year,
+    players,
+    workers: List.filled(players, Size(workers_per_round)),
+    yard: Yard.new(players, supply_on(0, players, year)),
+    pit: Pit.new(players),
+  }
+}
+
+// Ice from the last night could never be cut, so the channel is dry on the last day.
+fn supply_on(day: DayNumber, players: PlayerCount, year: Year) -> Size {
+  if day == winter_days - 1 { 0 } else { year.days[day].flow * players }
+}
+
+// Returns the forecast for tonight, or none if there are no more freezing nights.
+pub fn Game.forecast(self) -> Sky? {
+  if @phase is :winter(day) and day < winter_days - 1 { @year.days[day].sky } else { none }
+}
+
+// Makes a player's move, and plays on until somebody has a choice to make or the game is over.
+pub fn Game.play(edit self, player: Player, move: Move) -> List<Event> {
+  claim if succeeds { player == old @turn and old @phase is not :over }
+  claim if fails { self == old self }
+
+  if @phase is :over { fail Refusal.no_game }
+  if player != @turn { fail Refusal.not_your_turn }
+
+  var events: List<Event> = [@work(player, move)]
+  @workers[player] = if move is :pass { 0 } else { @workers[player] - 1 }
+  @hand_on_turn(edit events)
+  events
+}
+
+fn Game.work(edit self, player: Player, move: Move) -> Event {
+  match move {
+    :water(pond, depth) => {
+      @yard.fill(player, pond, depth)
+      :filled(player, pond, depth)
+    }
+    :wall(pond) => {
+      @yard.raise_wall(pond)
+      :raised(player, pond, @yard.shade(pond))
+    }
+    :cut(pond, columns) => @cut(player, pond, columns)
+    :straw(column) => {
+      @pit.pack_straw(column)
+      :packed(player, column)
+    }
+    :pass => :passed(player)
+  }
+}
+
+fn Game.cut(edit self, player: Player, pond: Size, named: [Size]) -> Event {
+  blocks = @yard.blocks_to_cut(player, pond)
+  columns = if named is [only] { List.filled(blocks, only) } else { copy named }
+  if columns.size != blocks { fail Refusal.wrong_column_count }
+  if not columns.all(column => @pit.has_column(column)) { fail Refusal.no_such_column }
+
+  @yard.clear_ice(pond)
+  for column in columns { @pit.stack(player, column) }
+  :stacked(player, pond, columns)
+}
+
+fn Game.hand_on_turn(edit self, edit events: List<Event>) {
+  var next = @first_to_act(@turn + 1)
+  while next is none {
+    @end_round(edit events)
+    next = @first_to_act(@rounds_played() else return)
+  }
+
+  @turn = next else panic("the loop found a player")
+}
+
+// The right to open a round moves one seat on each time. Returns none once the game is over.
+fn Game.rounds_played(self) -> Size? {
+  match @phase {
+    :winter(day) => day
+    :over => none
+  }
+}
+
+// Goes once round the table from `start`, which may be past the last seat.
+fn Game.first_to_act(self, start: Size) -> Player? {
+  for offset in 0..@players {
+    player = (start + offset) % @players
+    if @workers[player] > 0 { return player }
+  }
+
+  none
+}
+
+fn Game.end_round(edit self, edit events: List<Event>) {
+  match @phase {
+    :winter(day) if day < winter_days - 1 => @pass_night(edit events, day)
+    :winter(_) | :over => @phase = :over
+  }
+
+  @workers = List.filled(@players, Size(workers_per_round))
+}
+
+fn Game.pass_night(edit self, edit events: List<Event>, day: DayNumber) {
+  tonight = @year.days[day]
+  evening = @yard.ponds
+  @yard.pass_night(tonight.sky, tonight.frost, supply_on(day + 1, @players, @year))
+  @phase = :winter(day + 1)
+
+  var batches = List<Batch>()
+  for pond, contents in evening {
+    :water(owner, depth) = contents else continue
+    batches.push(Batch { pond, owner, depth, has_frozen: @yard.ponds[pond] is not :dry })
+  }
+
+  events.push(:night(tonight.frost, batches))
+  events.push(:morning(day + 1, @yard.supplied, @forecast()))
+}
