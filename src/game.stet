@@ -1,15 +1,16 @@
 // One game: whose turn it is, what each move does, and what the weather does between rounds.
-// A round is a winter's day, in which each player places their workers, one at a turn.
-import ./pit { Pit }
+// A round is a winter's day or a summer's market. In each, players place one worker at a turn.
+import ./market { Market, buyers_for }
+import ./pit { Pit, Weight }
 import ./players { Player, PlayerCount }
 import ./refusal { Refusal }
-import ./weather { Frost, Sky, Year, winter_days }
+import ./weather { Frost, Heat, Sky, Year, winter_days }
 import ./yard { Depth, Yard }
 
 pub const workers_per_round = 3
 
 pub type DayNumber = Int where 0 <= it < winter_days
-pub type Phase = winter(day: DayNumber) | over
+pub type Phase = winter(day: DayNumber) | summer(market: Market) | over
 
 // Ponds and columns are counted from 0.
 pub type Move =
@@ -17,6 +18,7 @@ pub type Move =
   | wall(pond: Size)
   | cut(pond: Size, columns: List<Size>)  // a column for each block, or one for all of them
   | straw(column: Size)
+  | sell(column: Size)
   | pass
 
 // What became of a pond's water overnight.
@@ -28,9 +30,13 @@ pub type Event =
   | raised(player: Player, pond: Size, height: Int)
   | stacked(player: Player, pond: Size, columns: List<Size>)
   | packed(player: Player, column: Size)
+  | sold(player: Player, column: Size, kg: Weight, coins: Size)
   | passed(player: Player)
   | night(frost: Frost, batches: List<Batch>)
   | morning(day: DayNumber, supply: Size, sky: Sky?)
+  | market_opened(market: Market, buyers: Size)
+  | melted(heat: Heat, kg: Int, blocks_gone: Int)
+  | ended
 
 pub type Game {
   year: Year,  // This is private, since it has the rolls that are still to come.
@@ -40,6 +46,8 @@ pub type Game {
   pub readonly workers: List<Size>,  // how many each player has left in this round
   pub readonly yard: Yard,
   pub readonly pit: Pit,
+  pub readonly buyers: Size = 0,  // how many are left at this market
+  pub readonly coins: List<Size>,
 }
 
 pub fn Game.new(players: PlayerCount, year: Year) -> Game {
@@ -49,6 +57,7 @@ pub fn Game.new(players: PlayerCount, year: Year) -> Game {
     workers: List.filled(players, Size(workers_per_round)),
     yard: Yard.new(players, supply_on(0, players, year)),
     pit: Pit.new(players),
+    coins: List.filled(players, Size(0)),
   }
 }
 
@@ -62,15 +71,45 @@ pub fn Game.forecast(self) -> Sky? {
   if @phase is :winter(day) and day < winter_days - 1 { @year.days[day].sky } else { none }
 }
 
+// Returns the heat that will follow this market, or none if it's the last or it isn't summer.
+pub fn Game.heat_ahead(self) -> Heat? {
+  if @phase is :summer(market) { @year.heats.get(Int(market)) } else { none }
+}
+
+// Returns the players who have the most coins. A tie is shared.
+pub fn Game.leaders(self) -> List<Player> {
+  var leaders = List<Player>()
+  for player, coins in @coins {
+    if @coins.all(other => other <= coins) { leaders.push(player) }
+  }
+
+  leaders
+}
+
 // Makes a player's move, and plays on until somebody has a choice to make or the game is over.
 pub fn Game.play(edit self, player: Player, move: Move) -> List<Event> {
   claim if succeeds { player == old @turn and old @phase is not :over }
   claim if fails { self == old self }
 
+  // A sale is of the seller's own block, with nothing on top of it.
+  claim if succeeds and move is :sell(column) { pit.is_on_top(old @pit.stacks[column], player) }
+
+  // Only a sale earns coins, and it pays its seller the day's price for the block's weight.
+  claim if succeeds and move is :sell(column) {
+    old @phase is :summer(market)
+      and (old @pit.stacks[column].blocks).last() is some(top)
+      and @coins[player] == old @coins[player] + top.kg * market.price
+  } else {
+    @coins == old @coins
+  }
+
+  claim every other, coins in @coins { other == player or coins == (old @coins)[other] }
+
   if @phase is :over { fail Refusal.no_game }
   if player != @turn { fail Refusal.not_your_turn }
 
-  var events: List<Event> = [@work(player, move)]
+  event = if @phase is :summer(market) { @trade(player, move, market) } else { @work(player, move) }
+  var events: List<Event> = [event]
   @workers[player] = if move is :pass { 0 } else { @workers[player] - 1 }
   @hand_on_turn(edit events)
   events
@@ -91,7 +130,22 @@ fn Game.work(edit self, player: Player, move: Move) -> Event {
       @pit.pack_straw(column)
       :packed(player, column)
     }
+    :sell(_) => fail Refusal.not_summer
     :pass => :passed(player)
+  }
+}
+
+fn Game.trade(edit self, player: Player, move: Move, market: Market) -> Event {
+  match move {
+    :sell(column) => {
+      block = @pit.take_top(player, column)
+      payment = block.kg * market.price
+      @coins[player] += payment
+      @buyers -= 1
+      :sold(player, column, block.kg, payment)
+    }
+    :pass => :passed(player)
+    :water(_, _) | :wall(_) | :cut(_, _) | :straw(_) => fail Refusal.not_winter
   }
 }
 
@@ -120,6 +174,7 @@ fn Game.hand_on_turn(edit self, edit events: List<Event>) {
 fn Game.rounds_played(self) -> Size? {
   match @phase {
     :winter(day) => day
+    :summer(market) => winter_days + Int(market)
     :over => none
   }
 }
@@ -128,16 +183,30 @@ fn Game.rounds_played(self) -> Size? {
 fn Game.first_to_act(self, start: Size) -> Player? {
   for offset in 0..@players {
     player = (start + offset) % @players
-    if @workers[player] > 0 { return player }
+    if @can_act(player) { return player }
   }
 
   none
 }
 
+// A player with nothing to sell is skipped, but gets a turn if a sale uncovers one of their blocks.
+fn Game.can_act(self, player: Player) -> Bool {
+  @workers[player] > 0 and match @phase {
+    :winter(_) => true
+    :summer(_) => @buyers > 0 and not @pit.uncovered(player).is_empty()
+    :over => false
+  }
+}
+
 fn Game.end_round(edit self, edit events: List<Event>) {
   match @phase {
     :winter(day) if day < winter_days - 1 => @pass_night(edit events, day)
-    :winter(_) | :over => @phase = :over
+    :winter(_) => @open_market(edit events, :early_may)
+    :summer(market) => {
+      if @heat_ahead() is some(heat) { @melt(edit events, heat) }
+      @open_market(edit events, market.next())
+    }
+    :over => panic("a finished game has no rounds")
   }
 
   @workers = List.filled(@players, Size(workers_per_round))
@@ -157,4 +226,23 @@ fn Game.pass_night(edit self, edit events: List<Event>, day: DayNumber) {
 
   events.push(:night(tonight.frost, batches))
   events.push(:morning(day + 1, @yard.supplied, @forecast()))
+}
+
+fn Game.melt(edit self, edit events: List<Event>, heat: Heat) {
+  kg = @pit.total_kg()
+  blocks = @pit.block_count()
+  @pit.melt(heat)
+  events.push(:melted(heat, kg - @pit.total_kg(), blocks - @pit.block_count()))
+}
+
+// Ends the game instead if there's no market left, or no ice.
+fn Game.open_market(edit self, edit events: List<Event>, next: Market?) {
+  if next is some(market) and @pit.block_count() > 0 {
+    @phase = :summer(market)
+    @buyers = buyers_for(@players)
+    events.push(:market_opened(market, @buyers))
+  } else {
+    @phase = :over
+    events.push(:ended)
+  }
 }

@@ -66,3 +66,72 @@ test "the channel is dry on the last day of winter" {
   expect game.forecast() is none
   expect game.play(game.turn, :water(0, 1)) fails :not_enough_water
 }
+
+// Returns a game for two at its first market, with these owners in each stack from the floor up.
+fn summer_with(stacks: [List<Player>]) -> Game {
+  var game = Game.new(2, steady_year(6))
+  for column, owners in stacks {
+    for owner in owners { game.pit.stack(owner, column) }
+  }
+
+  game.pass_until(:summer(:early_may))
+  game
+}
+
+test "each season has its own work" {
+  var winter = Game.new(2, steady_year(6)), summer = summer_with([[0]])
+  expect winter.play(0, :sell(0)) fails :not_summer
+  expect summer.play(0, :straw(0)) fails :not_winter
+}
+
+test "a buried player is skipped until a sale uncovers their block" {
+  var game = summer_with([[0, 1, 1]])
+  expect game.turn == 1
+  expect game.play(1, :sell(0)) == [:sold(1, 0, 30, 60)]
+  expect game.turn == 1
+  game.play_all([:sell(0)])
+  expect game.turn == 0 and game.coins == [0, 120]
+}
+
+test "a block can't be sold from under a rival's" {
+  var game = summer_with([[0, 1], [0]])
+  expect game.play(0, :sell(0)) fails :block_covered
+}
+
+test "a market closes when its buyers are served, and the ice melts before the next" {
+  var game = summer_with([[0, 0, 0], [1, 1, 1]])
+  events = game.play_all([:sell(0), :sell(1), :sell(0), :sell(1)])
+  expect events == [:sold(1, 1, 30, 60), :melted(1, 12, 0), :market_opened(:late_may, 4)]
+  expect game.play(1, :sell(1)) == [:sold(1, 1, 24, 72)]
+}
+
+test "a player who passes stays out of that market, even if their block is uncovered" {
+  var game = summer_with([[0], [0, 1]])
+  game.play_all([:pass, :sell(1)])
+  expect game.phase == :summer(:late_may)
+}
+
+test "ice in the heart of the pit reaches late July whole" {
+  var game = summer_with([[0, 0, 0], [0, 0, 0, 0], [1, 0, 0, 0], [0, 0, 0, 0], [0, 0, 0]])
+  game.pass_until(:summer(:late_july))
+  expect game.pit.stacks[2].blocks[0].kg == 30
+
+  // Of the outer stack, only its bottom block is left. One open side cost it 3 + 3 + 6 + 6 + 9 kg.
+  expect game.pit.stacks[0].blocks.map(block => Int(block.kg)) == [3]
+  while game.turn == 0 { game.play_all([:sell(2)]) }
+  game.play_all([:sell(2)])
+  expect game.coins[1] == 270
+}
+
+test "the game ends when the ice is gone, and the most coins win" {
+  var game = summer_with([[0], [], [1]])
+  events = game.play_all([:sell(0), :pass, :sell(2)])
+  expect events.last() == :ended and game.coins == [60, 63] and game.leaders() == [1]
+  expect game.play(game.turn, :pass) fails :no_game
+}
+
+test "a winter without ice ends in a tie" {
+  var game = Game.new(3, steady_year(1))
+  game.pass_until(:over)
+  expect game.leaders() == [0, 1, 2]
+}

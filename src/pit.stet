@@ -23,7 +23,11 @@ pub fn Pit.new(players: PlayerCount) -> Pit {
   Pit { stacks: List.filled(2 * players + 1, Stack {}) }
 }
 
-pub fn Pit.is_empty(self) -> Bool { @stacks.all(stack => stack.blocks.is_empty()) }
+pub fn Pit.block_count(self) -> Int { @stacks.sum(stack => stack.blocks.size) }
+
+pub fn Pit.total_kg(self) -> Int {
+  @stacks.sum(stack => stack.blocks.sum(block => Int(block.kg)))
+}
 
 pub fn Pit.has_column(self, column: Size) -> Bool { column < @stacks.size }
 

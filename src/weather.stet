@@ -3,7 +3,7 @@ import arrays
 import random
 
 pub const winter_days = 6
-pub const summer_markets = 6
+const summer_spells = 5  // one between each two markets
 
 // A clear sky lets a pond's heat escape, and so adds to the night's cold.
 pub table Sky | cold: Int {
@@ -26,12 +26,12 @@ pub data Day { flow: Flow, sky: Sky, frost: Frost }
 // How fast ice melts in the two weeks after a market.
 pub type Heat = Int where 1 <= it <= 3
 
-pub data Year { days: [Day; winter_days], heats: [Heat; summer_markets] }
+pub data Year { days: [Day; winter_days], heats: [Heat; summer_spells] }
 
 const skies: List<Sky> = [:cloudy, :hazy, :hazy, :clear, :clear, :clear]
 
-// The lowest and highest heat after each market.
-const heat_ranges = [(1, 1), (1, 2), (1, 2), (2, 3), (2, 3), (3, 3)]
+// The lowest and highest heat of each spell.
+const heat_ranges = [(1, 1), (1, 2), (1, 2), (2, 3), (2, 3)]
 
 pub fn roll_year(edit dice: random.Rng) -> Year {
   Year {
