@@ -1,0 +1,62 @@
+import ./fixtures { steady_year }
+import ./game { Move }
+
+const names: List<Name> = ["ann", "bo"]
+
+const opening: List<Move> = [
+  :water(0, 3),
+  :water(1, 2),
+  :wall(0),
+  :water(3, 1),
+  :straw(2),
+  :straw(2),
+  :cut(1, [2, 3]),
+  :cut(0, [2, 1, 2]),
+  :water(0, 4),
+]
+
+fn after_opening() -> Game {
+  var game = Game.new(2, steady_year(6))
+  for move in opening { _ = game.play(game.turn, move) }
+  game
+}
+
+test "the winter board" {
+  expect draw(after_opening(), names) == """
+    Day 2 of 6. Channel: 4 of 8 measures left. Tonight: clear.
+      Wall   Ponds                                 Freezes (in 6) at depth 1 2 3 4
+      [#..]  1: bo water ~~~~   2: dry                                     6 6 4 2
+      [...]  3: dry             4: bo ICE x1                               6 5 3 1
+
+      |              [ann30]              |
+      |              [ann30]              |
+      |       [ann30][bo 30][bo 30]       |
+      +-----------------------------------+
+          a      b      c**    d      e
+    Workers: ann 2, bo 1
+    """
+}
+
+test "the summer board" {
+  var game = after_opening()
+  while game.phase != :summer(:late_may) { _ = game.play(game.turn, :pass) }
+  _ = game.play(1, :sell(3))
+  expect draw(game, names) == """
+    Late May: 3 buyers at 3 a kg. Heat ahead: 1. Prices to come: 4, 5, 7, 9.
+
+      |              [ann27]              |
+      |              [ann28]              |
+      |       [ann24][bo 30]              |
+      +-----------------------------------+
+          a      b      c**    d      e
+    Workers: ann 3, bo 2
+    Coins: ann 0, bo 72
+    """
+}
+
+test "the board gives nothing away about tonight's frost" {
+  var mild = Game.new(2, steady_year(1)), bitter = Game.new(2, steady_year(6))
+  _ = mild.play(0, :water(0, 3))
+  _ = bitter.play(0, :water(0, 3))
+  expect draw(mild, names) == draw(bitter, names)
+}

@@ -1,0 +1,12 @@
+// How ponds, columns and players are labeled, both on the board and in commands.
+
+pub const tag_size = 3
+
+// Ponds are numbered from 1.
+pub fn of_pond(pond: Size) -> Int { pond + 1 }
+
+// Columns are lettered from a.
+pub fn of_column(column: Size) -> Char { Char(u8('a' + column)) }
+
+// A block is marked with the start of its owner's name.
+pub fn of_owner(name: Str) -> Str { name.first_bytes(tag_size) }
