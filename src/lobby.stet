@@ -1,10 +1,12 @@
 // The state that all connections share: the rooms, and what each client has yet to be sent.
 // A change runs on a draft, so if it fails or panics, the state stays as it was.
+import random
 import shared_state { SharedState, Table, Tx, Visitor }
 import tasks
-import ./command { Name }
+import ./command { Name, Request }
 import ./refusal { Refusal }
 import ./room { ClientId, Message, Room }
+import ./weather { Year }
 
 const max_outbox_size = 64 << 10  // A client that falls further behind than this is disconnected.
 const output_added = tasks.Notify.new()
@@ -53,6 +55,20 @@ pub fn Lobby.join(edit self, edit tx: Tx, client: ClientId, room_name: Name, pla
 
   @change_room(edit tx, room_name, (room, mail) => room.join(edit mail, client, player))
   @clients.at_to_edit(client).room = room_name
+}
+
+pub fn Lobby.request(edit self, edit tx: Tx, client: ClientId, request: Request) {
+  room_name = @clients.at(client).room else fail Refusal.not_seated
+  @change_room(edit tx, room_name, (room, mail) => match request {
+    :start => room.start(edit mail, new_year())
+    :look => room.look(edit mail, client)
+    :play(move) => room.play(edit mail, client, move)
+  })
+}
+
+fn new_year() -> Year {
+  var dice = random.new(Random.below(Int.max_value()))
+  weather.roll_year(edit dice)
 }
 
 // Changes a room, delivers what it has to say, and closes it if that left it empty.

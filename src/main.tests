@@ -37,6 +37,7 @@ test "a mistake is explained, and the connection stays open until quit" with sce
     expect send("ann", "dance").starts_with("Sorry. That isn't a command.")
     expect send("ann", "join kerman ann") == "Sorry. You already have a seat.\n"
     expect send("other", "join yazd ann").contains("Sorry. That name is taken")
+    expect send("other", "join yazd anna").contains("Sorry. That name is taken")
     expect send("other", "join yazd a\u{1b}[2J") == "Sorry. A name is 1 to 12 letters or digits.\n"
 
     reply = write_bytes("ann", "quit\njoin yazd ann\n", 1s)
@@ -59,6 +60,67 @@ test "of six players who join at once, four get a seat" with scenarios {
     replies = simulate(only: [], () => tasks.map_index(6, i => join("p{i}")))
     expect replies.count(reply => reply.contains("sits down")) == 4
     expect replies.count(reply => reply.ends_with("Sorry. That table is full.\n")) == 2
+  })
+}
+
+// Seats ann and bob, starts their game, and returns what ann was sent for it.
+fn start_game() -> ignorable Text {
+  _ = join("ann")
+  _ = join("bob")
+  _ = receive("ann")
+  text = send("ann", "start")
+  _ = receive("bob")
+  text
+}
+
+test "a game needs two players, and takes no more once it has begun" with scenarios {
+  with_server(() => {
+    expect send("cy", "start").ends_with("Sorry. Take a seat first: join TABLE NAME\n")
+    _ = send("cy", "join kerman cy")
+    expect send("cy", "start") == "Sorry. A game needs at least two players.\n"
+    expect send("cy", "pass") == "Sorry. No game is under way.\n"
+
+    expect start_game().contains("Your turn, ann.")
+    expect send("bob", "start") == "Sorry. That table's game has begun.\n"
+    expect join("dara").ends_with("Sorry. That table's game has begun.\n")
+  })
+}
+
+test "everyone hears a move, and the next player is shown the board" with scenarios {
+  with_server(() => {
+    start_game()
+    expect send("bob", "wall 1") == "Sorry. It isn't your turn.\n"
+    expect send("ann", "water 9 2") == "Sorry. There is no such pond.\n"
+    expect send("ann", "water 1 2") == "ann fills pond 1 to depth 2.\nWaiting for bob.\n"
+
+    shown = receive("bob")
+    expect shown.starts_with("ann fills pond 1 to depth 2.\n\nDay 1 of 6.")
+    expect shown.contains("1: ann water ~~ ") and shown.contains("Your turn, bob.")
+    expect send("ann", "look").ends_with("Workers: ann 2, bob 3\nWaiting for bob.\n")
+  })
+}
+
+test "of two players who reach for one pond at once, only the one on turn gets it" with scenarios {
+  with_server(() => {
+    start_game()
+    players = ["ann", "bob"]
+    _ = simulate(only: [], () => tasks.map_index(2, i => send(players[i], "water 1 3\nwater 1 3")))
+    shown = send("bob", "look")
+    expect shown.contains("1: ann water ~~~ ") and shown.contains("Workers: ann 2, bob 3")
+  })
+}
+
+test "a table can play again when its game is over" with scenarios {
+  with_server(() => {
+    start_game()
+    for day in 0..6 {
+      for name in if day % 2 == 0 { ["ann", "bob"] } else { ["bob", "ann"] } {
+        _ = send(name, "pass")
+      }
+    }
+
+    expect receive("bob").contains("ann and bob share the win.\n")
+    expect send("bob", "start").contains("Day 1 of 6.")
   })
 }
 

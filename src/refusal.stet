@@ -6,7 +6,7 @@ pub table Refusal    | reason: Str {
   bad_name           | "A name is 1 to 12 letters or digits."
   already_seated     | "You already have a seat."
   table_full         | "That table is full."
-  name_taken         | "That name is taken."
+  name_taken         | "That name is taken, or begins with the same three letters as another."
   no_such_pond       | "There is no such pond."
   pond_in_use        | "That pond is in use."
   not_enough_water   | "The channel hasn't that much water left."
@@ -22,4 +22,13 @@ pub table Refusal    | reason: Str {
   not_your_turn      | "It isn't your turn."
   not_summer         | "Nobody buys ice in winter."
   not_winter         | "That is winter work. In summer you can sell or pass."
+  bad_water          | "Write it as: water POND DEPTH, as in: water 1 3"
+  bad_wall           | "Write it as: wall POND, as in: wall 1"
+  bad_cut            | "Write it as: cut POND COLUMN..., as in: cut 1 b c c"
+  bad_straw          | "Write it as: straw COLUMN, as in: straw c"
+  bad_sell           | "Write it as: sell COLUMN, as in: sell c"
+  bad_depth          | "A pond is 1 to 4 deep."
+  not_seated         | "Take a seat first: join TABLE NAME"
+  game_under_way     | "That table's game has begun."
+  too_few_players    | "A game needs at least two players."
 }

@@ -1,43 +1,115 @@
 // One table of players. The code calls it a room, since `table` is a word of the language.
 // Nothing here does any input or output: what the players should be told goes into a list.
+import ./board
 import ./command { Name }
-import ./players { max_players }
+import ./game { Game, Move, Phase }
+import ./labels
+import ./narration
+import ./players { Player, PlayerCount, max_players }
 import ./refusal { Refusal }
+import ./weather { Year }
 
 // Identifies one connection. It's never used for another.
 pub type ClientId = distinct Int
 
 pub data Message { to: ClientId, text: Text }
 
-type Seat { name: Name, client: ClientId }
+// A seat has no client if its player was disconnected during the game.
+type Seat { name: Name, client: ClientId? }
 
-pub type Room { seats: List<Seat> = [] }
+// During a game, a seat's position is its player's number.
+pub type Room { seats: List<Seat> = [], game: Game? = none, last_shown: Phase = :over }
 
 pub fn Room.new() -> Room { Room {} }
 
-pub fn Room.is_empty(self) -> Bool { @seats.is_empty() }
+pub fn Room.is_empty(self) -> Bool { @seats.all(seat => seat.client is none) }
 
 pub fn Room.join(edit self, edit mail: List<Message>, client: ClientId, name: Name) {
+  if @game is not none { fail Refusal.game_under_way }
   if @seats.size >= max_players { fail Refusal.table_full }
-  if @seats.any(seat => seat.name == name) { fail Refusal.name_taken }
+  if @seats.any(seat => labels.of_owner(seat.name) == labels.of_owner(name)) {
+    fail Refusal.name_taken
+  }
 
   @seats.push(Seat { name, client })
   @tell_all(edit mail, "{name} sits down. {@roll_call()}")
 }
 
 pub fn Room.disconnect(edit self, edit mail: List<Message>, client: ClientId) {
-  seat = @seats.remove(@seat_of(client))
-  @tell_all(edit mail, "{seat.name} leaves. {@roll_call()}")
+  player = @seat_of(client)
+  if @game is none {
+    seat = @seats.remove(player)
+    @tell_all(edit mail, "{seat.name} leaves. {@roll_call()}")
+  } else {
+    @seats[player].client = none
+    @tell_all(edit mail, "{@seats[player].name} is disconnected.")
+  }
 }
 
-fn Room.seat_of(self, client: ClientId) -> Size {
+pub fn Room.start(edit self, edit mail: List<Message>, year: Year) {
+  if @game is not none { fail Refusal.game_under_way }
+  @game = Game.new(PlayerCount.of(@seats.size) else fail Refusal.too_few_players, year)
+  @tell_all(edit mail, "\n== Winter begins. {@roll_call()}")
+  @begin_turn(edit mail)
+}
+
+pub fn Room.look(self, edit mail: List<Message>, client: ClientId) {
+  game = @game else return mail.push(Message { to: client, text: @roll_call() })
+  mail.push(Message { to: client, text: @view(game, @seat_of(client)) })
+}
+
+pub fn Room.play(edit self, edit mail: List<Message>, client: ClientId, move: Move) {
+  @make_move(edit mail, @seat_of(client), move)
+  @begin_turn(edit mail)
+}
+
+fn Room.make_move(edit self, edit mail: List<Message>, player: Player, move: Move) {
+  var game = @game else fail Refusal.no_game
+  for event in game.play(player, move) {
+    @tell_all(edit mail, narration.describe(event, game, @names()))
+  }
+
+  @game = game
+}
+
+// Shows the board to the player who has the turn, and to everyone if a round has just begun.
+// If the game is over, it clears the table.
+fn Room.begin_turn(edit self, edit mail: List<Message>) {
+  game = @game else panic("there are only turns in a game")
+  is_new_round = replace(edit @last_shown, game.phase) != game.phase
+  if game.phase is :over {
+    @game = none
+    @seats.retain(seat => seat.client is not none)
+    return @tell_all(edit mail, "{@roll_call()} To play again, type: start")
+  }
+
+  for player, seat in @seats {
+    to = seat.client else continue
+    sees_board = is_new_round or player == game.turn
+    text = if sees_board { @view(game, player) } else { @status(game, player) }
+    mail.push(Message { to, text })
+  }
+}
+
+fn Room.view(self, game: Game, player: Player) -> Text {
+  "\n{board.draw(game, @names())}\n{@status(game, player)}"
+}
+
+fn Room.status(self, game: Game, player: Player) -> Text {
+  if player == game.turn { return narration.prompt(game, @names()) }
+  "Waiting for {@seats[game.turn].name}."
+}
+
+fn Room.seat_of(self, client: ClientId) -> Player {
   @seats.find_where(seat => seat.client == client) else panic("the client has no seat here")
 }
 
-fn Room.roll_call(self) -> Text {
-  "At the table: {@seats.map(seat => seat.name[..]).join(", ")}."
-}
+fn Room.names(self) -> List<Name> { @seats.map(seat => seat.name) }
+
+fn Room.roll_call(self) -> Text { "At the table: {@names().join(", ")}." }
 
 fn Room.tell_all(self, edit mail: List<Message>, text: Str) {
-  for seat in @seats { mail.push(Message { to: seat.client, text }) }
+  for seat in @seats {
+    if seat.client is some(to) { mail.push(Message { to, text }) }
+  }
 }

@@ -49,9 +49,10 @@ pub fn handle_connection(edit connection: listener.Connection) {
 }
 
 fn run_line(client: ClientId, line: [u8]) {
-  request = command.parse(line) else return
-  shared_state.change(Shared, (state, tx) => match request {
+  parsed = command.parse(line) else return
+  shared_state.change(Shared, (state, tx) => match parsed {
     :join(room_name, player) => state.join(edit tx, client, room_name, player)
+    :at_table(request) => state.request(edit tx, client, request)
     :quit => state.dismiss(edit tx, client, "Goodbye.")
   })
 }
