@@ -11,7 +11,11 @@ pub type Name = Text where 1 <= it.size <= max_name_size and it.bytes.all(byte =
 
 fn is_in_name(byte: u8) -> Bool { byte is 'a'..='z' | '0'..='9' }
 
-pub type Command = join(room: Name, player: Name) | at_table(Request) | quit
+pub type Command =
+  | join(room: Name, player: Name)
+  | resume(room: Name, key: Text)
+  | at_table(Request)
+  | quit
 
 // What only a player who has a seat can ask for.
 pub type Request = start | look | play(Move)
@@ -24,6 +28,8 @@ pub fn parse(line: [u8]) -> Command? {
     [] => none
     ["join", room, player] => :join(parse_name(room), parse_name(player))
     ["join", ..] => fail Refusal.bad_join
+    ["resume", room, key] => :resume(parse_name(room), key)
+    ["resume", ..] => fail Refusal.bad_resume
     ["quit"] => :quit
     ["start"] => :at_table(:start)
     ["look"] => :at_table(:look)

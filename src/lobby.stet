@@ -1,5 +1,6 @@
 // The state that all connections share: the rooms, and what each client has yet to be sent.
 // A change runs on a draft, so if it fails or panics, the state stays as it was.
+import codec
 import random
 import shared_state { SharedState, Table, Tx, Visitor }
 import tasks
@@ -9,6 +10,7 @@ import ./room { ClientId, Message, Room }
 import ./weather { Year }
 
 const max_outbox_size = 64 << 10  // A client that falls further behind than this is disconnected.
+const max_rooms = 10_000
 const output_added = tasks.Notify.new()
 
 pub shared port Shared = SharedState<Lobby>
@@ -22,6 +24,7 @@ pub type Lobby {
   rooms: Table<Name, Room> = Table(),
   clients: Table<ClientId, Client> = Table(),
   connections_opened: Int = 0,
+  room_limit: Size = max_rooms,
 }
 
 fn Lobby.visit_tables(edit self, edit visitor: Visitor) {
@@ -43,7 +46,8 @@ pub fn Lobby.connect(edit self) -> ClientId {
 
 pub fn Lobby.disconnect(edit self, edit tx: Tx, client: ClientId) {
   if @clients.at(client).room is some(room_name) {
-    @change_room(edit tx, room_name, (room, mail) => room.disconnect(edit mail, client))
+    now = Clock.monotonic()
+    @change_room(edit tx, room_name, (room, mail) => room.disconnect(edit mail, client, now))
   }
 
   @clients.remove(client)
@@ -51,10 +55,51 @@ pub fn Lobby.disconnect(edit self, edit tx: Tx, client: ClientId) {
 
 pub fn Lobby.join(edit self, edit tx: Tx, client: ClientId, room_name: Name, player: Name) {
   if @clients.at(client).room is not none { fail Refusal.already_seated }
-  if not @rooms.has(room_name) { @rooms.put(room_name, Room.new()) }
+  if not @rooms.has(room_name) { @open_room(room_name) }
 
-  @change_room(edit tx, room_name, (room, mail) => room.join(edit mail, client, player))
+  key = codec.hex(Random.bytes(16))
+  @change_room(edit tx, room_name, (room, mail) => room.join(edit mail, client, player, key))
   @clients.at_to_edit(client).room = room_name
+  @tell(edit tx, client, "Once two to four are seated, any of you can type: start")
+  @tell(edit tx, client, "If you're cut off during the game, type: resume {room_name} {key}")
+}
+
+// If the server is full, the room that has been deserted longest makes way. Otherwise one client
+// could fill the server with games that it had walked away from.
+fn Lobby.open_room(edit self, room_name: Name) {
+  if @rooms.size() >= @room_limit {
+    deserted = @rooms.keys_where((_, room) => room.deserted_since is not none)
+    oldest = deserted.min_by(name => @rooms.at(name).deserted_since else panic("it's deserted"))
+      else fail Refusal.server_full
+    @rooms.remove(oldest)
+  }
+
+  @rooms.put(room_name, Room.new())
+}
+
+pub fn Lobby.resume(edit self, edit tx: Tx, client: ClientId, room_name: Name, key: Str) {
+  if @clients.at(client).room is not none { fail Refusal.already_seated }
+  if not @rooms.has(room_name) { fail Refusal.wrong_key }
+
+  previous = @change_room(edit tx, room_name, (room, mail) => room.resume(edit mail, client, key))
+  @clients.at_to_edit(client).room = room_name
+  if previous is some(replaced) {
+    @clients.at_to_edit(replaced).room = none
+    @dismiss(edit tx, replaced, "Your seat has moved to another connection.")
+  }
+}
+
+// Returns the rooms in which a time limit has run out.
+pub fn Lobby.rooms_due(self) -> List<Name> {
+  now = Clock.monotonic()
+  @rooms.keys_where((_, room) => room.should_close(now))
+}
+
+// Acts on a room's time limits, if they're still due.
+pub fn Lobby.enforce_time_limits(edit self, edit tx: Tx, room_name: Name) {
+  if @rooms.has(room_name) {
+    @change_room(edit tx, room_name, (_, _) => {})
+  }
 }
 
 pub fn Lobby.request(edit self, edit tx: Tx, client: ClientId, request: Request) {
@@ -71,17 +116,18 @@ fn new_year() -> Year {
   weather.roll_year(edit dice)
 }
 
-// Changes a room, delivers what it has to say, and closes it if that left it empty.
-fn Lobby.change_room<E>(
+// Changes a room, delivers what it has to say, and closes it if it's no longer in use.
+fn Lobby.change_room<R: Owned, E>(
   edit self,
   edit tx: Tx,
   room_name: Name,
-  change: fn(edit Room, edit List<Message>) fails E,
-) fails E {
+  change: fn(edit Room, edit List<Message>) -> R fails E,
+) -> R fails E {
   var mail = List<Message>()
-  change(edit @rooms.at_to_edit(room_name), edit mail)
-  if @rooms.at(room_name).is_empty() { @rooms.remove(room_name) }
+  outcome = change(edit @rooms.at_to_edit(room_name), edit mail)
+  if @rooms.at(room_name).should_close(Clock.monotonic()) { @rooms.remove(room_name) }
   for message in mail { @tell(edit tx, message.to, message.text) }
+  outcome
 }
 
 // Adds one or more lines to a client's outbox.

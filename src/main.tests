@@ -1,7 +1,7 @@
 // These tests run the real main on a simulated network and clock, so a wait takes no time and a
 // race can be repeated.
 import tasks
-import server/scenarios { checkpoint, close, send_sigterm, write_bytes }
+import server/scenarios { checkpoint, close, send_sigterm, wait, write_bytes }
 
 fn with_server(scenario: fn()) {
   scenarios.run(main, settings: ["--listen", "127.0.0.1:8090"], scenario)
@@ -121,6 +121,66 @@ test "a table can play again when its game is over" with scenarios {
 
     expect receive("bob").contains("ann and bob share the win.\n")
     expect send("bob", "start").contains("Day 1 of 6.")
+  })
+}
+
+// Seats a player, and returns the line that gets their seat back.
+fn join_for_resume_line(name: Str) -> Text {
+  join(name).cut_text("during the game, type: ").1?.trim() else panic("no key was given")
+}
+
+test "a player who is cut off gets their seat back with their key" with scenarios {
+  with_server(() => {
+    resume = join_for_resume_line("ann")
+    _ = join("bob")
+    _ = send("ann", "start")
+    close("ann")
+    heard = receive("bob")
+    expect heard.ends_with("ann is disconnected.\n") and not heard.contains(resume)
+
+    expect send("again", resume).contains("Your turn, ann.")
+    expect send("again", "wall 1").starts_with("ann raises the wall")
+  })
+}
+
+test "a wrong key gets no seat, and ends the connection" with scenarios {
+  with_server(() => {
+    resume = join_for_resume_line("ann")
+    guess = each(resume.first_bytes(resume.size - 1), resume.replace("yazd", "kerman"))
+    reply = write_bytes("thief", "{guess}\n{resume}\n", 1s)
+    expect reply.bytes().ends_with("Sorry. No seat at that table has that key.\n")
+    expect reply.is_closed()
+    expect receive("ann") == ""
+  })
+}
+
+test "of several connections that resume one seat at once, only one keeps it" with scenarios {
+  with_server(() => {
+    resume = join_for_resume_line("ann")
+    _ = join("bob")
+    _ = send("ann", "start")
+    replies = simulate(only: [], () => tasks.map_index(3, i => send("c{i}", resume)))
+    moved = "Your seat has moved to another connection.\n"
+    expect receive("ann").ends_with(moved)
+    expect replies.count(reply => reply.ends_with(moved)) == 2
+    expect not receive("bob").contains("disconnected")
+  })
+}
+
+test "a game that everyone has left is kept for a quarter of an hour" with scenarios {
+  with_server(() => {
+    resume = join_for_resume_line("ann")
+    _ = join("bob")
+    _ = send("ann", "start")
+    close("bob")
+    close("ann")
+    wait(14m)
+    expect send("again", resume).contains("Day 1 of 6.")
+
+    close("again")
+    wait(16m)
+    expect send("late", resume).contains("No seat at that table has that key.")
+    expect join("cy").contains("At the table: cy.")
   })
 }
 

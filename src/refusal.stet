@@ -31,4 +31,7 @@ pub table Refusal    | reason: Str {
   not_seated         | "Take a seat first: join TABLE NAME"
   game_under_way     | "That table's game has begun."
   too_few_players    | "A game needs at least two players."
+  bad_resume         | "Write it as: resume TABLE KEY"
+  wrong_key          | "No seat at that table has that key."
+  server_full        | "The server has no room for another table."
 }

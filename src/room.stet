@@ -1,5 +1,6 @@
 // One table of players. The code calls it a room, since `table` is a word of the language.
 // Nothing here does any input or output: what the players should be told goes into a list.
+import sha256
 import ./board
 import ./command { Name }
 import ./game { Game, Move, Phase }
@@ -9,33 +10,55 @@ import ./players { Player, PlayerCount, max_players }
 import ./refusal { Refusal }
 import ./weather { Year }
 
+const deserted_time = 15m
+
 // Identifies one connection. It's never used for another.
 pub type ClientId = distinct Int
 
 pub data Message { to: ClientId, text: Text }
 
-// A seat has no client if its player was disconnected during the game.
-type Seat { name: Name, client: ClientId? }
+// A seat has no client if its player was disconnected during the game. The key gets it back.
+type Seat { name: Name, key: Text, client: ClientId? }
 
 // During a game, a seat's position is its player's number.
-pub type Room { seats: List<Seat> = [], game: Game? = none, last_shown: Phase = :over }
+pub type Room {
+  seats: List<Seat> = [],
+  game: Game? = none,
+  last_shown: Phase = :over,
+  pub readonly deserted_since: MonotonicTime? = none,
+}
 
 pub fn Room.new() -> Room { Room {} }
 
-pub fn Room.is_empty(self) -> Bool { @seats.all(seat => seat.client is none) }
+// A room closes when it has no seats, or when everyone has been disconnected for a while.
+pub fn Room.should_close(self, now: MonotonicTime) -> Bool {
+  @seats.is_empty() or (@deserted_since is some(since) and now - since >= deserted_time)
+}
 
-pub fn Room.join(edit self, edit mail: List<Message>, client: ClientId, name: Name) {
+pub fn Room.join(edit self, edit mail: List<Message>, client: ClientId, name: Name, key: Str) {
   if @game is not none { fail Refusal.game_under_way }
   if @seats.size >= max_players { fail Refusal.table_full }
   if @seats.any(seat => labels.of_owner(seat.name) == labels.of_owner(name)) {
     fail Refusal.name_taken
   }
 
-  @seats.push(Seat { name, client })
+  @seats.push(Seat { name, key, client })
   @tell_all(edit mail, "{name} sits down. {@roll_call()}")
 }
 
-pub fn Room.disconnect(edit self, edit mail: List<Message>, client: ClientId) {
+// Moves the seat that has this key to a new connection. Returns the old one if it's still open,
+// which it is when a network has dropped it without a word.
+pub fn Room.resume(edit self, edit mail: List<Message>, client: ClientId, key: Str) -> ClientId? {
+  player =
+    @seats.find_where(seat => sha256.constant_time_eq(seat.key, key)) else fail Refusal.wrong_key
+  previous = replace(edit @seats[player].client, client)
+  @deserted_since = none
+  @tell_all(edit mail, "{@seats[player].name} is connected again.")
+  @look(edit mail, client)
+  previous
+}
+
+pub fn Room.disconnect(edit self, edit mail: List<Message>, client: ClientId, now: MonotonicTime) {
   player = @seat_of(client)
   if @game is none {
     seat = @seats.remove(player)
@@ -43,6 +66,7 @@ pub fn Room.disconnect(edit self, edit mail: List<Message>, client: ClientId) {
   } else {
     @seats[player].client = none
     @tell_all(edit mail, "{@seats[player].name} is disconnected.")
+    if @seats.all(seat => seat.client is none) { @deserted_since = now }
   }
 }
 

@@ -5,6 +5,7 @@ import tasks
 import server/listener
 import ./command
 import ./lobby { Shared }
+import ./refusal { Refusal }
 import ./room { ClientId }
 
 const max_line_size = 256
@@ -39,12 +40,7 @@ pub fn handle_connection(edit connection: listener.Connection) {
       () => shared_state.read(Shared, state => state.has_output(visit.client)),
     ) else continue
 
-    run_line(visit.client, line) catch refusal {
-      shared_state.change(
-        Shared,
-        (state, tx) => state.tell(edit tx, visit.client, "Sorry. {refusal.reason}"),
-      )
-    }
+    run_line(visit.client, line) catch why { refuse(visit.client, why) }
   }
 }
 
@@ -52,8 +48,21 @@ fn run_line(client: ClientId, line: [u8]) {
   parsed = command.parse(line) else return
   shared_state.change(Shared, (state, tx) => match parsed {
     :join(room_name, player) => state.join(edit tx, client, room_name, player)
+    :resume(room_name, key) => state.resume(edit tx, client, room_name, key)
     :at_table(request) => state.request(edit tx, client, request)
     :quit => state.dismiss(edit tx, client, "Goodbye.")
+  })
+}
+
+// People make typing mistakes, so only a guess at a key costs the connection.
+fn refuse(client: ClientId, why: Refusal) {
+  text = "Sorry. {why.reason}"
+  shared_state.change(Shared, (state, tx) => {
+    if why is :wrong_key {
+      state.dismiss(edit tx, client, text)
+    } else {
+      state.tell(edit tx, client, text)
+    }
   })
 }
 
