@@ -86,6 +86,16 @@ pub fn Game.leaders(self) -> List<Player> {
   leaders
 }
 
+// The move that's made for an absent player. It sells what it can, so that blocks which nobody is
+// playing for don't keep the others' ice buried.
+pub fn Game.steward_move(self) -> Move {
+  if @phase is :summer(_) and @pit.uncovered(@turn).first() is some(column) {
+    :sell(column)
+  } else {
+    :pass
+  }
+}
+
 // Makes a player's move, and plays on until somebody has a choice to make or the game is over.
 pub fn Game.play(edit self, player: Player, move: Move) -> List<Event> {
   claim if succeeds { player == old @turn and old @phase is not :over }

@@ -135,3 +135,9 @@ test "a winter without ice ends in a tie" {
   game.pass_until(:over)
   expect game.leaders() == [0, 1, 2]
 }
+
+test "the steward digs out the ice that's under an absent player's" {
+  var game = summer_with([[1, 0, 0]])
+  while game.turn == 0 { game.play_all([game.steward_move()]) }
+  expect game.phase == :summer(:early_may) and game.pit.uncovered(1) == [0]
+}

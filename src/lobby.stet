@@ -87,27 +87,45 @@ pub fn Lobby.resume(edit self, edit tx: Tx, client: ClientId, room_name: Name, k
     @clients.at_to_edit(replaced).room = none
     @dismiss(edit tx, replaced, "Your seat has moved to another connection.")
   }
+
+  @mark_present(edit tx, client)
 }
 
 // Returns the rooms in which a time limit has run out.
 pub fn Lobby.rooms_due(self) -> List<Name> {
   now = Clock.monotonic()
-  @rooms.keys_where((_, room) => room.should_close(now))
+  @rooms.keys_where((_, room) => room.is_overdue(now) or room.should_close(now))
 }
 
 // Acts on a room's time limits, if they're still due.
 pub fn Lobby.enforce_time_limits(edit self, edit tx: Tx, room_name: Name) {
-  if @rooms.has(room_name) {
-    @change_room(edit tx, room_name, (_, _) => {})
-  }
+  if not @rooms.has(room_name) { return }
+  now = Clock.monotonic()
+  @change_room(edit tx, room_name, (room, mail) => room.enforce_deadline(edit mail, now))
+}
+
+pub fn Lobby.has_seat(self, client: ClientId) -> Bool { @clients.at(client).room is not none }
+
+pub fn Lobby.mark_present(edit self, edit tx: Tx, client: ClientId) {
+  room_name = @clients.at(client).room else return
+  now = Clock.monotonic()
+  @change_room(edit tx, room_name, (room, mail) => room.mark_present(edit mail, client, now))
+}
+
+pub fn Lobby.quit(edit self, edit tx: Tx, client: ClientId) {
+  @dismiss(edit tx, client, "Goodbye.")
+  room_name = @clients.at(client).room else return
+  now = Clock.monotonic()
+  @change_room(edit tx, room_name, (room, mail) => room.quit(edit mail, client, now))
 }
 
 pub fn Lobby.request(edit self, edit tx: Tx, client: ClientId, request: Request) {
   room_name = @clients.at(client).room else fail Refusal.not_seated
+  now = Clock.monotonic()
   @change_room(edit tx, room_name, (room, mail) => match request {
-    :start => room.start(edit mail, new_year())
+    :start => room.start(edit mail, new_year(), now)
     :look => room.look(edit mail, client)
-    :play(move) => room.play(edit mail, client, move)
+    :play(move) => room.play(edit mail, client, move, now)
   })
 }
 

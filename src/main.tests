@@ -184,6 +184,44 @@ test "a game that everyone has left is kept for a quarter of an hour" with scena
   })
 }
 
+test "a player who stalls loses the turn after three minutes, and can come back" with scenarios {
+  with_server(() => {
+    start_game()
+    wait(170s)
+    _ = send("ann", "look\nwater 9 9\nsell a")  // None of these buys any time.
+    expect receive("bob") == ""
+    wait(10s)
+    heard = receive("bob")
+    expect heard.starts_with("ann has run out of time.\n") and heard.contains("Your turn, bob.")
+
+    // The steward doesn't wait, until ann is back.
+    expect send("bob", "pass\nwall 1").ends_with("straw COLUMN | pass\n")
+    expect send("ann", "pass").ends_with("ann is back.\nSorry. It isn't your turn.\n")
+    expect send("bob", "pass").ends_with("Waiting for ann.\n")
+  })
+}
+
+test "a game pauses when everyone is away, however long the break" with scenarios {
+  with_server(() => {
+    start_game()
+    wait(5h)
+    expect receive("ann").ends_with("Everyone is away, so the game is paused.\n")
+    shown = send("bob", "look")
+    expect shown.contains("Day 1 of 6.") and shown.contains("Your turn, bob.")
+  })
+}
+
+test "the others can finish a game that a player has quit" with scenarios {
+  with_server(() => {
+    start_game()
+    expect send("ann", "quit") == "Goodbye.\n"
+    close("ann")
+    expect receive("bob").contains("Your turn, bob.")
+    expect send("bob", "pass\n".repeat(6))
+      .ends_with("At the table: bob. To play again, type: start\n")
+  })
+}
+
 test "a shutdown tells the players, and doesn't wait for them" with scenarios {
   with_server(() => {
     _ = join("ann")

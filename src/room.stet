@@ -10,6 +10,7 @@ import ./players { Player, PlayerCount, max_players }
 import ./refusal { Refusal }
 import ./weather { Year }
 
+pub const turn_time = 3m
 const deserted_time = 15m
 
 // Identifies one connection. It's never used for another.
@@ -18,13 +19,15 @@ pub type ClientId = distinct Int
 pub data Message { to: ClientId, text: Text }
 
 // A seat has no client if its player was disconnected during the game. The key gets it back.
-type Seat { name: Name, key: Text, client: ClientId? }
+// A player is away after they quit or run out of time, and the steward then moves for them.
+type Seat { name: Name, key: Text, client: ClientId?, is_away: Bool = false }
 
 // During a game, a seat's position is its player's number.
 pub type Room {
   seats: List<Seat> = [],
   game: Game? = none,
   last_shown: Phase = :over,
+  deadline: MonotonicTime? = none,  // for this turn, or none if there's no game or it's paused
   pub readonly deserted_since: MonotonicTime? = none,
 }
 
@@ -70,11 +73,11 @@ pub fn Room.disconnect(edit self, edit mail: List<Message>, client: ClientId, no
   }
 }
 
-pub fn Room.start(edit self, edit mail: List<Message>, year: Year) {
+pub fn Room.start(edit self, edit mail: List<Message>, year: Year, now: MonotonicTime) {
   if @game is not none { fail Refusal.game_under_way }
   @game = Game.new(PlayerCount.of(@seats.size) else fail Refusal.too_few_players, year)
   @tell_all(edit mail, "\n== Winter begins. {@roll_call()}")
-  @begin_turn(edit mail)
+  @begin_turn(edit mail, now)
 }
 
 pub fn Room.look(self, edit mail: List<Message>, client: ClientId) {
@@ -82,10 +85,51 @@ pub fn Room.look(self, edit mail: List<Message>, client: ClientId) {
   mail.push(Message { to: client, text: @view(game, @seat_of(client)) })
 }
 
-pub fn Room.play(edit self, edit mail: List<Message>, client: ClientId, move: Move) {
+pub fn Room.play(
+  edit self,
+  edit mail: List<Message>,
+  client: ClientId,
+  move: Move,
+  now: MonotonicTime,
+) {
   @make_move(edit mail, @seat_of(client), move)
-  @begin_turn(edit mail)
+  @begin_turn(edit mail, now)
 }
+
+pub fn Room.is_overdue(self, now: MonotonicTime) -> Bool { @deadline is some(due) and now >= due }
+
+pub fn Room.enforce_deadline(edit self, edit mail: List<Message>, now: MonotonicTime) {
+  if not @is_overdue(now) { return }
+  player = @game?.turn else panic("only a game has a deadline")
+  @tell_all(edit mail, "{@seats[player].name} has run out of time.")
+  @mark_away(edit mail, player, now)
+}
+
+pub fn Room.quit(edit self, edit mail: List<Message>, client: ClientId, now: MonotonicTime) {
+  player = @seat_of(client)
+  if @game is not none and not @seats[player].is_away { @mark_away(edit mail, player, now) }
+}
+
+fn Room.mark_away(edit self, edit mail: List<Message>, player: Player, now: MonotonicTime) {
+  @seats[player].is_away = true
+  @tell_all(edit mail, "The steward moves for {@seats[player].name} until they type: look")
+  if @game?.turn == player { @begin_turn(edit mail, now) }
+}
+
+// Gives a player who was away their moves back. This adds no time to a turn that's running.
+pub fn Room.mark_present(
+  edit self,
+  edit mail: List<Message>,
+  client: ClientId,
+  now: MonotonicTime,
+) {
+  player = @seat_of(client)
+  if not replace(edit @seats[player].is_away, false) { return }
+  @tell_all(edit mail, "{@seats[player].name} is back.")
+  if @deadline is none { @begin_turn(edit mail, now) }
+}
+
+fn Room.is_everyone_away(self) -> Bool { @seats.all(seat => seat.is_away) }
 
 fn Room.make_move(edit self, edit mail: List<Message>, player: Player, move: Move) {
   var game = @game else fail Refusal.no_game
@@ -96,17 +140,39 @@ fn Room.make_move(edit self, edit mail: List<Message>, player: Player, move: Mov
   @game = game
 }
 
-// Shows the board to the player who has the turn, and to everyone if a round has just begun.
-// If the game is over, it clears the table.
-fn Room.begin_turn(edit self, edit mail: List<Message>) {
-  game = @game else panic("there are only turns in a game")
-  is_new_round = replace(edit @last_shown, game.phase) != game.phase
-  if game.phase is :over {
-    @game = none
-    @seats.retain(seat => seat.client is not none)
-    return @tell_all(edit mail, "{@roll_call()} To play again, type: start")
+// Lets the steward move until a player who's here has the turn, and starts that player's clock.
+// With nobody here the game is paused, so that a break doesn't play it out to the end.
+fn Room.begin_turn(edit self, edit mail: List<Message>, now: MonotonicTime) {
+  @deadline = none
+  if @is_everyone_away() {
+    return @tell_all(edit mail, "Everyone is away, so the game is paused.")
   }
 
+  loop {
+    game = @game else panic("there are only turns in a game")
+    if game.phase is :over { return @clear_table(edit mail) }
+    if not @seats[game.turn].is_away { break }
+    @make_move(edit mail, game.turn, game.steward_move()) catch why {
+      panic("the steward's move was refused: {why.name}")
+    }
+  }
+
+  @deadline = now + turn_time
+  @show_turn(edit mail)
+}
+
+fn Room.clear_table(edit self, edit mail: List<Message>) {
+  @game = none
+  @last_shown = :over
+  @seats.retain(seat => seat.client is not none)
+  for edit seat in @seats { seat.is_away = false }
+  @tell_all(edit mail, "{@roll_call()} To play again, type: start")
+}
+
+// Shows the board to the player who has the turn, and to everyone if a round has just begun.
+fn Room.show_turn(edit self, edit mail: List<Message>) {
+  game = @game else panic("there are only turns in a game")
+  is_new_round = replace(edit @last_shown, game.phase) != game.phase
   for player, seat in @seats {
     to = seat.client else continue
     sees_board = is_new_round or player == game.turn

@@ -11,7 +11,8 @@ import ./room { ClientId }
 const max_line_size = 256
 
 pub const options: listener.Options = listener.Options {
-  idle_timeout: 30m,  // People read the rules, and wait for friends and for their turn.
+  idle_timeout: 30m,  // for a client without a seat, who may be reading the rules
+  read_timeout: 30m,
   shutdown_timeout: 4s,
   files_per_connection: 0,
   memory_per_connection: 160 << 10,  // A full outbox, another that's being sent, and a room.
@@ -33,6 +34,11 @@ pub fn handle_connection(edit connection: listener.Connection) {
     connection.send(outbox.text)
     if outbox.is_last { return }
 
+    // A player may wait long for friends or a turn. TCP keepalive drops a dead connection.
+    if shared_state.read(Shared, state => state.has_seat(visit.client)) {
+      connection.idle_timeout = forever
+    }
+
     connection.mark_idle()  // A shutdown doesn't wait for a connection that is between commands.
     line = connection.read_line_or(
       max_line_size,
@@ -46,11 +52,17 @@ pub fn handle_connection(edit connection: listener.Connection) {
 
 fn run_line(client: ClientId, line: [u8]) {
   parsed = command.parse(line) else return
+
+  // This is a change of its own, so that a player is back even if their request is refused.
+  if parsed is :at_table(_) {
+    shared_state.change(Shared, (state, tx) => state.mark_present(edit tx, client))
+  }
+
   shared_state.change(Shared, (state, tx) => match parsed {
     :join(room_name, player) => state.join(edit tx, client, room_name, player)
     :resume(room_name, key) => state.resume(edit tx, client, room_name, key)
     :at_table(request) => state.request(edit tx, client, request)
-    :quit => state.dismiss(edit tx, client, "Goodbye.")
+    :quit => state.quit(edit tx, client)
   })
 }
 
