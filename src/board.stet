@@ -56,7 +56,7 @@ fn by_player(names: [Name], amounts: [Size]) -> Text {
 // Each line has a wall, its two ponds, and the odds for each depth behind that wall.
 fn draw_yard(yard: Yard, names: [Name], forecast: Sky?) -> List<Text> {
   odds_title = if forecast is none { "" } else { "Freezes (in {die_sides}) at depth 1 2 3 4" }
-  var lines: List<Text> = ["  Wall   {"Ponds".pad_end(38)}{odds_title}"]
+  var lines: List<Text> = ["  Wall  {"Ponds".pad_end(38)}{odds_title}"]
   for wall, height in yard.walls {
     var line = "  [{"#".repeat(height).pad_end(max_wall_height, '.')}]  "
     for pond in wall * ponds_per_wall..(wall + 1) * ponds_per_wall {

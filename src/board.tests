@@ -23,10 +23,10 @@ fn after_opening() -> Game {
 
 test "the winter board" {
   expect draw(after_opening(), names) == """
-    Day 2 of 6. Channel: 4 of 8 measures left. Tonight: clear.
-      Wall   Ponds                                 Freezes (in 6) at depth 1 2 3 4
-      [#..]  1: bo water ~~~~   2: dry                                     6 6 4 2
-      [...]  3: dry             4: bo ICE x1                               6 5 3 1
+    Day 2 of 5. Channel: 4 of 8 measures left. Tonight: clear.
+      Wall  Ponds                                 Freezes (in 6) at depth 1 2 3 4
+      [#.]  1: bo water ~~~~   2: dry                                     6 6 5 3
+      [..]  3: dry             4: bo ICE x1                               6 5 3 1
 
       |              [ann30]              |
       |              [ann30]              |
@@ -40,17 +40,16 @@ test "the winter board" {
 test "the summer board" {
   var game = after_opening()
   while game.phase != :summer(:late_may) { _ = game.play(game.turn, :pass) }
-  _ = game.play(1, :sell(3))
+  _ = game.play(0, :sell(2))
   expect draw(game, names) == """
     Late May: 3 buyers at 3 a kg. Heat ahead: 1. Prices to come: 4, 5, 7, 9.
 
-      |              [ann27]              |
-      |              [ann28]              |
-      |       [ann24][bo 30]              |
+      |              [ann24]              |
+      |       [ann20][bo 30][bo 20]       |
       +-----------------------------------+
           a      b      c**    d      e
-    Workers: ann 3, bo 2
-    Coins: ann 0, bo 72
+    Workers: ann 2, bo 3
+    Coins: ann 63, bo 0
     """
 }
 

@@ -1,6 +1,6 @@
 // One game: whose turn it is, what each move does, and what the weather does between rounds.
 // A round is a winter's day or a summer's market. In each, players place one worker at a turn.
-import ./market { Market, buyers_for }
+import ./market { Market }
 import ./pit { Pit, Weight }
 import ./players { Player, PlayerCount }
 import ./refusal { Refusal }
@@ -249,7 +249,7 @@ fn Game.melt(edit self, edit events: List<Event>, heat: Heat) {
 fn Game.open_market(edit self, edit events: List<Event>, next: Market?) {
   if next is some(market) and @pit.block_count() > 0 {
     @phase = :summer(market)
-    @buyers = buyers_for(@players)
+    @buyers = market.buyers_per_player * @players
     events.push(:market_opened(market, @buyers))
   } else {
     @phase = :over

@@ -28,7 +28,7 @@ test "players place three workers each in turn, and the next seat opens the next
 
 test "a pass gives up the rest of the day, and the others carry on" {
   var game = Game.new(2, steady_year(6))
-  game.play_all([:pass, :wall(0), :wall(0)])
+  game.play_all([:pass, :wall(0), :wall(2)])
   expect game.turn == 1 and game.workers == [0, 1]
 }
 
@@ -62,7 +62,7 @@ test "cut ice goes where its owner says, a block for each measure" {
 
 test "the channel is dry on the last day of winter" {
   var game = Game.new(2, steady_year(6))
-  game.pass_until(:winter(5))
+  game.pass_until(:winter(4))
   expect game.forecast() is none
   expect game.play(game.turn, :water(0, 1)) fails :not_enough_water
 }
@@ -74,7 +74,7 @@ fn summer_with(stacks: [List<Player>]) -> Game {
     for owner in owners { game.pit.stack(owner, column) }
   }
 
-  game.pass_until(:summer(:early_may))
+  while game.phase is :winter(_) { game.play_all([:pass]) }
   game
 }
 
@@ -85,39 +85,38 @@ test "each season has its own work" {
 }
 
 test "a buried player is skipped until a sale uncovers their block" {
-  var game = summer_with([[0, 1, 1]])
-  expect game.turn == 1
-  expect game.play(1, :sell(0)) == [:sold(1, 0, 30, 60)]
-  expect game.turn == 1
-  game.play_all([:sell(0)])
-  expect game.turn == 0 and game.coins == [0, 120]
+  var game = summer_with([[1, 0]])
+  expect game.turn == 0  // Player 1 would have opened this market.
+  expect game.play(0, :sell(0)) == [:sold(0, 0, 30, 60)]
+  expect game.turn == 1 and game.coins == [60, 0]
 }
 
 test "a block can't be sold from under a rival's" {
-  var game = summer_with([[0, 1], [0]])
-  expect game.play(0, :sell(0)) fails :block_covered
+  var game = summer_with([[1, 0], [1]])
+  expect game.play(1, :sell(0)) fails :block_covered
 }
 
 test "a market closes when its buyers are served, and the ice melts before the next" {
-  var game = summer_with([[0, 0, 0], [1, 1, 1]])
-  events = game.play_all([:sell(0), :sell(1), :sell(0), :sell(1)])
-  expect events == [:sold(1, 1, 30, 60), :melted(1, 12, 0), :market_opened(:late_may, 4)]
-  expect game.play(1, :sell(1)) == [:sold(1, 1, 24, 72)]
+  var game = summer_with([[0, 0], [1, 1]])
+  events = game.play_all([:sell(1), :sell(0)])
+  expect events == [:sold(0, 0, 30, 60), :melted(1, 20, 0), :market_opened(:late_may, 4)]
+  expect game.play(0, :sell(0)) == [:sold(0, 0, 20, 60)]
 }
 
 test "a player who passes stays out of that market, even if their block is uncovered" {
-  var game = summer_with([[0], [0, 1]])
+  var game = summer_with([[1], [1, 0]])
   game.play_all([:pass, :sell(1)])
   expect game.phase == :summer(:late_may)
 }
 
 test "ice in the heart of the pit reaches late July whole" {
-  var game = summer_with([[0, 0, 0], [0, 0, 0, 0], [1, 0, 0, 0], [0, 0, 0, 0], [0, 0, 0]])
+  var game = summer_with([[0, 0, 0], [0, 0, 0], [1, 0, 0], [0, 0, 0], [0, 0, 0]])
+  for column in [1, 1, 1, 2, 2, 2, 3, 3, 3] { game.pit.pack_straw(column) }
   game.pass_until(:summer(:late_july))
   expect game.pit.stacks[2].blocks[0].kg == 30
 
-  // Of the outer stack, only its bottom block is left. One open side cost it 3 + 3 + 6 + 6 + 9 kg.
-  expect game.pit.stacks[0].blocks.map(block => Int(block.kg)) == [3]
+  // In the bare outer stack, one open side cost 5 + 5 + 10 + 10 kg by early July.
+  expect game.pit.stacks[0].blocks.is_empty()
   while game.turn == 0 { game.play_all([:sell(2)]) }
   game.play_all([:sell(2)])
   expect game.coins[1] == 270
@@ -125,8 +124,8 @@ test "ice in the heart of the pit reaches late July whole" {
 
 test "the game ends when the ice is gone, and the most coins win" {
   var game = summer_with([[0], [], [1]])
-  events = game.play_all([:sell(0), :pass, :sell(2)])
-  expect events.last() == :ended and game.coins == [60, 63] and game.leaders() == [1]
+  events = game.play_all([:sell(2), :pass, :sell(0)])
+  expect events.last() == :ended and game.coins == [45, 60] and game.leaders() == [1]
   expect game.play(game.turn, :pass) fails :no_game
 }
 
@@ -137,7 +136,7 @@ test "a winter without ice ends in a tie" {
 }
 
 test "the steward digs out the ice that's under an absent player's" {
-  var game = summer_with([[1, 0, 0]])
+  var game = summer_with([[1, 0]])
   while game.turn == 0 { game.play_all([game.steward_move()]) }
   expect game.phase == :summer(:early_may) and game.pit.uncovered(1) == [0]
 }

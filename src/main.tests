@@ -94,7 +94,7 @@ test "everyone hears a move, and the next player is shown the board" with scenar
     expect send("ann", "water 1 2") == "ann fills pond 1 to depth 2.\nWaiting for bob.\n"
 
     shown = receive("bob")
-    expect shown.starts_with("ann fills pond 1 to depth 2.\n\nDay 1 of 6.")
+    expect shown.starts_with("ann fills pond 1 to depth 2.\n\nDay 1 of 5.")
     expect shown.contains("1: ann water ~~ ") and shown.contains("Your turn, bob.")
     expect send("ann", "look").ends_with("Workers: ann 2, bob 3\nWaiting for bob.\n")
   })
@@ -113,14 +113,14 @@ test "of two players who reach for one pond at once, only the one on turn gets i
 test "a table can play again when its game is over" with scenarios {
   with_server(() => {
     start_game()
-    for day in 0..6 {
+    for day in 0..5 {
       for name in if day % 2 == 0 { ["ann", "bob"] } else { ["bob", "ann"] } {
         _ = send(name, "pass")
       }
     }
 
-    expect receive("bob").contains("ann and bob share the win.\n")
-    expect send("bob", "start").contains("Day 1 of 6.")
+    expect receive("ann").contains("ann and bob share the win.\n")
+    expect send("bob", "start").contains("Day 1 of 5.")
   })
 }
 
@@ -175,7 +175,7 @@ test "a game that everyone has left is kept for a quarter of an hour" with scena
     close("bob")
     close("ann")
     wait(14m)
-    expect send("again", resume).contains("Day 1 of 6.")
+    expect send("again", resume).contains("Day 1 of 5.")
 
     close("again")
     wait(16m)
@@ -207,7 +207,7 @@ test "a game pauses when everyone is away, however long the break" with scenario
     wait(5h)
     expect receive("ann").ends_with("Everyone is away, so the game is paused.\n")
     shown = send("bob", "look")
-    expect shown.contains("Day 1 of 6.") and shown.contains("Your turn, bob.")
+    expect shown.contains("Day 1 of 5.") and shown.contains("Your turn, bob.")
   })
 }
 
@@ -217,7 +217,7 @@ test "the others can finish a game that a player has quit" with scenarios {
     expect send("ann", "quit") == "Goodbye.\n"
     close("ann")
     expect receive("bob").contains("Your turn, bob.")
-    expect send("bob", "pass\n".repeat(6))
+    expect send("bob", "pass\n".repeat(5))
       .ends_with("At the table: bob. To play again, type: start\n")
   })
 }

@@ -4,10 +4,10 @@ import ./refusal { Refusal }
 import ./weather { Heat }
 
 pub const fresh_kg = 30
-pub const max_straw = 2
+pub const max_straw = 3
 
 // What an exposed side loses at the lowest heat. Each bale of straw saves one kilogram of it.
-pub const bare_side_kg = 3
+pub const bare_side_kg = 5
 
 pub type Weight = Int where 0 <= it <= fresh_kg
 pub type Bales = Int where 0 <= it <= max_straw
@@ -112,7 +112,7 @@ fn Pit.thawed(self, column: Size, heat: Heat) -> List<Block> {
   require @has_column(column)
   claim result.size == @stacks[column].blocks.size
   claim every level, block in @stacks[column].blocks {
-    loss = open_sides(@stacks, column, level) * (3 - @stacks[column].straw) * heat
+    loss = open_sides(@stacks, column, level) * (5 - @stacks[column].straw) * heat
     result[level].owner == block.owner and result[level].kg == max(block.kg - loss, 0)
   }
 

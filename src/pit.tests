@@ -15,23 +15,23 @@ fn Pit.weights(self) -> List<List<Int>> {
 test "outer blocks melt first, and an enclosed one not at all" {
   var pit = pit_of([[0], [1, 0], [0], [], [1]])
   pit.melt(1)
-  expect pit.weights() == [[24], [30, 21], [24], [], [21]]
+  expect pit.weights() == [[20], [30, 15], [20], [], [15]]
 }
 
 test "straw slows the melting of its own stack, whoever's blocks are in it" {
   var pit = pit_of([[0, 1], [], [0, 1], [], [0, 1]])
-  for column in [2, 4, 4] { pit.pack_straw(column) }
+  for column in [2, 4, 4, 4] { pit.pack_straw(column) }
   expect pit.pack_straw(4) fails :straw_full
   expect pit.pack_straw(5) fails :no_such_column
   pit.melt(2)
-  expect pit.weights() == [[18, 12], [], [22, 18], [], [26, 24]]
+  expect pit.weights() == [[10], [], [14, 6], [], [22, 18]]
 }
 
 test "a block that melts away covers its neighbors until then, and those above it settle" {
   var pit = pit_of([[0, 1], [0, 0], [0]])
   pit.stacks[0].blocks[0].kg = 2
   pit.melt(1)
-  expect pit.weights() == [[24], [30, 24], [24], [], []]
+  expect pit.weights() == [[20], [30, 20], [20], [], []]
   expect pit.stacks[0].blocks[0].owner == 1
 }
 

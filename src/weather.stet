@@ -2,7 +2,7 @@
 import arrays
 import random
 
-pub const winter_days = 6
+pub const winter_days = 5
 const summer_spells = 5  // one between each two markets
 
 // A clear sky lets a pond's heat escape, and so adds to the night's cold.
@@ -18,7 +18,7 @@ pub const die_sides = 6
 pub type Frost = Int where 1 <= it <= die_sides
 
 // How well the channel runs, as the measures of water that it supplies for each player.
-pub type Flow = Int where 2 <= it <= 4
+pub type Flow = Int where 3 <= it <= 5
 
 // A winter's day, and the night after it.
 pub data Day { flow: Flow, sky: Sky, frost: Frost }
@@ -42,7 +42,7 @@ pub fn roll_year(edit dice: random.Rng) -> Year {
 
 fn roll_day(edit dice: random.Rng) -> Day {
   Day {
-    flow: dice.between(2, 4),
+    flow: dice.between(3, 5),
     sky: skies[dice.below(skies.size)],
     frost: dice.between(1, die_sides),
   }

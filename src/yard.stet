@@ -5,7 +5,8 @@ import ./refusal { Refusal }
 import ./weather { Frost, Sky, die_sides }
 
 pub const max_depth = 4
-pub const max_wall_height = 3
+pub const max_wall_height = 2
+const cold_per_height = 2
 pub const ponds_per_wall = 2
 
 // A pond's depth is both the measures of water that fill it and the blocks that it yields.
@@ -85,7 +86,7 @@ pub fn Yard.clear_ice(edit self, pond: Size) {
 }
 
 pub fn freezes(depth: Depth, shade: Height, sky: Sky, frost: Frost) -> Bool {
-  frost + sky.cold + shade >= 2 * depth
+  frost + sky.cold + cold_per_height * shade >= 2 * depth
 }
 
 // Returns how many sides of the die would freeze a pond.

@@ -21,14 +21,14 @@ test "a wall shades both of its ponds, whoever fills them, and no others" {
   yard.fill(0, 0, 3)
   yard.fill(1, 1, 3)
   yard.fill(0, 2, 3)
-  yard.pass_night(:clear, 3, 0)
+  yard.pass_night(:clear, 2, 0)
   expect yard.ponds == [:ice(0, 3), :ice(1, 3), :dry, :dry]
 }
 
 test "a wall stops at its full height" {
   var yard = Yard.new(2, 0)
-  for pond in [2, 3, 2] { yard.raise_wall(pond) }
-  expect yard.walls == [0, 3]
+  for pond in [2, 3] { yard.raise_wall(pond) }
+  expect yard.walls == [0, 2]
   expect yard.raise_wall(3) fails :wall_finished
   expect yard.raise_wall(4) fails :no_such_pond
 }
@@ -55,4 +55,4 @@ test "ice keeps until its owner cuts it" {
 
 expect [1, 2, 3, 4].map(depth => freezing_odds(depth, 0, :clear)) == [6, 5, 3, 1]
 expect [1, 2, 3, 4].map(depth => freezing_odds(depth, 0, :cloudy)) == [5, 3, 1, 0]
-expect [1, 2, 3, 4].map(depth => freezing_odds(depth, 3, :clear)) == [6, 6, 6, 4]
+expect [1, 2, 3, 4].map(depth => freezing_odds(depth, 2, :clear)) == [6, 6, 6, 5]
