@@ -15,6 +15,8 @@ pub type Command =
   | join(room: Name, player: Name)
   | resume(room: Name, key: Text)
   | at_table(Request)
+  | help
+  | rules
   | quit
 
 // What only a player who has a seat can ask for.
@@ -30,6 +32,8 @@ pub fn parse(line: [u8]) -> Command? {
     ["join", ..] => fail Refusal.bad_join
     ["resume", room, key] => :resume(parse_name(room), key)
     ["resume", ..] => fail Refusal.bad_resume
+    ["help"] => :help
+    ["rules"] => :rules
     ["quit"] => :quit
     ["start"] => :at_table(:start)
     ["look"] => :at_table(:look)

@@ -46,6 +46,14 @@ test "a mistake is explained, and the connection stays open until quit" with sce
   })
 }
 
+test "the rules and the commands can be read without a seat, on 80 columns" with scenarios {
+  with_server(() => {
+    text = send("reader", "rules\nhelp")
+    expect text.contains("A pond freezes if") and text.contains("water POND DEPTH")
+    expect text.lines().all(line => line.size <= 80)
+  })
+}
+
 test "a line that's too long ends the connection" with scenarios {
   with_server(() => {
     _ = join("ann")

@@ -4,6 +4,7 @@ import shared_state
 import tasks
 import server/listener
 import ./command
+import ./help
 import ./lobby { Shared }
 import ./refusal { Refusal }
 import ./room { ClientId }
@@ -28,7 +29,7 @@ fn disconnect(client: ClientId) {
 
 pub fn handle_connection(edit connection: listener.Connection) {
   visit = Visit { client: shared_state.change(Shared, (state, _) => state.connect()) }
-  connection.send("Welcome to Ice for the Summer. Type: join TABLE NAME\n")
+  connection.send("{help.welcome}\n")
   loop {
     outbox = shared_state.change(Shared, (state, _) => state.take_outbox(visit.client))
     connection.send(outbox.text)
@@ -62,6 +63,8 @@ fn run_line(client: ClientId, line: [u8]) {
     :join(room_name, player) => state.join(edit tx, client, room_name, player)
     :resume(room_name, key) => state.resume(edit tx, client, room_name, key)
     :at_table(request) => state.request(edit tx, client, request)
+    :help => state.tell(edit tx, client, help.commands)
+    :rules => state.tell(edit tx, client, help.rules)
     :quit => state.quit(edit tx, client)
   })
 }
