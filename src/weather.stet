@@ -1,5 +1,4 @@
 // A year's weather. It's all rolled before the game begins, so the rules need no randomness.
-import arrays
 import random
 
 pub const winter_days = 5
@@ -34,10 +33,10 @@ const skies: List<Sky> = [:cloudy, :hazy, :hazy, :clear, :clear, :clear]
 const heat_ranges = [(1, 1), (1, 2), (1, 2), (2, 3), (2, 3)]
 
 pub fn roll_year(edit dice: random.Rng) -> Year {
-  Year {
-    days: arrays.map([0; winter_days], _ => roll_day(edit dice)),
-    heats: arrays.map(heat_ranges, ((low, high)) => Heat(dice.between(low, high))),
-  }
+  var days = [roll_day(edit dice); winter_days], heats = [Heat(1); summer_spells]
+  for day in 1..winter_days { days[day] = roll_day(edit dice) }
+  for spell, (low, high) in heat_ranges { heats[spell] = dice.between(low, high) }
+  Year { days, heats }
 }
 
 fn roll_day(edit dice: random.Rng) -> Day {
