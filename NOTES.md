@@ -12,3 +12,18 @@
 4. Nobody moves for me while I'm playing, or out of turn, and a move that's refused costs me nothing.
 5. Nobody knows the night's frost before it falls.
 6. A player who leaves, stalls or stops reading can't hold up my game for good.
+
+## Other rules that a player would notice
+The game's own rules are what the `rules` command prints (src/help.stet). Besides those:
+- There's a wall and two ponds for each player, and the pit has two columns for each player and one more. A stack can be any height.
+- The channel supplies 3 to 5 measures a day for each player. The heat is 1 after the first market, 1 or 2 after the next two, and 2 or 3 after that.
+- Seats are in the order of joining. The first seat opens the first day, and each later day or market is opened by the next seat.
+- A player who has nothing to sell is skipped, but gets a turn if a sale uncovers one of their blocks. One who has passed is out until the next round.
+- When a block melts away, those above it settle. Straw lasts all summer.
+- The game ends early if the pit is empty in summer. A tie is shared, and the table can then play again.
+- A name is 1 to 12 letters or digits, and capitals don't count. The board shows its first three, so those have to differ within a table.
+- Anyone who knows a table's name can join it, until its game begins.
+- A player who is cut off during a game keeps their seat, and their clock runs as usual. One who types `quit` is replaced by the steward at once. Either can `resume` with the key that they got on joining, which closes any older connection to that seat.
+- If every player is away, the game pauses. If every player is disconnected, it's kept for 15 minutes.
+- The server holds 10,000 tables. When it's full, the one that has been deserted longest makes way.
+- A mistyped line is explained, and the connection stays open. It's closed after a wrong key, a line of over 256 bytes, 64 KB of unread output, or 30 silent minutes without a seat.
