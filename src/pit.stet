@@ -20,6 +20,9 @@ pub data Stack { blocks: List<Block> = [], straw: Bales = 0 }
 pub type Pit { pub readonly stacks: List<Stack> }
 
 pub fn Pit.new(players: PlayerCount) -> Pit {
+  claim result.stacks.size == 2 * players + 1
+  claim every stack in result.stacks { stack.blocks.is_empty() and stack.straw == 0 }
+
   Pit { stacks: List.filled(2 * players + 1, Stack {}) }
 }
 
@@ -35,11 +38,23 @@ pub fn Pit.has_column(self, column: Size) -> Bool { column < @stacks.size }
 pub fn Pit.stack(edit self, owner: Player, column: Size) {
   require @has_column(column)
 
+  // The pit gains one block of 30 kg, and nothing else in it changes.
+  claim @stacks.size == (old @stacks).size
+  claim @stacks[column].blocks == old @stacks[column].blocks + [Block { owner, kg: 30 }]
+  claim @stacks[column].straw == old @stacks[column].straw
+  claim every other, stack in @stacks { other == column or stack == (old @stacks)[other] }
+
   @stacks[column].blocks.push(Block { owner, kg: fresh_kg })
 }
 
 // Straw protects a whole stack, including other players' blocks and those that come later.
 pub fn Pit.pack_straw(edit self, column: Size) {
+  claim succeeds == (column < (old @stacks).size and old @stacks[column].straw < 3)
+  claim if succeeds {
+    before = old @stacks[column]
+    @stacks == (old @stacks).with_item_at(column, Stack { ..before, straw: before.straw + 1 })
+  }
+
   claim if fails { self == old self }
 
   if not @has_column(column) { fail Refusal.no_such_column }
@@ -66,6 +81,7 @@ pub fn Pit.take_top(edit self, seller: Player, column: Size) -> Block {
     result.owner == seller and old @stacks[column].blocks == @stacks[column].blocks + [result]
   }
 
+  claim if succeeds { @stacks[column].straw == old @stacks[column].straw }
   claim @stacks.size == (old @stacks).size
   claim every other, stack in @stacks { other == column or stack == (old @stacks)[other] }
   claim if fails { self == old self }
@@ -100,6 +116,8 @@ pub fn Pit.melt(edit self, heat: Heat) {
   claim every column, stack in @stacks {
     stack.blocks == (old self).thawed(column, heat).filter(block => block.kg > 0)
   }
+
+  claim every column, stack in @stacks { stack.straw == (old @stacks)[column].straw }
 
   @stacks = List.filled_by(@stacks.size, column => Stack {
     blocks: @thawed(column, heat).filter(block => block.kg > 0),

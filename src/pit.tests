@@ -27,6 +27,16 @@ test "straw slows the melting of its own stack, whoever's blocks are in it" {
   expect pit.weights() == [[10], [], [14, 6], [], [22, 18]]
 }
 
+test "straw outlasts a sale, the heat and the last block in its column" {
+  var pit = pit_of([[0, 0]])
+  pit.pack_straw(0)
+  _ = pit.take_top(0, 0)
+  pit.melt(1)
+  expect pit.stacks[0] == Stack { blocks: [Block { owner: 0, kg: 18 }], straw: 1 }
+  pit.melt(3)
+  expect pit.stacks[0] == Stack { blocks: [], straw: 1 }
+}
+
 test "a block that melts away covers its neighbors until then, and those above it settle" {
   var pit = pit_of([[0, 1], [0, 0], [0]])
   pit.stacks[0].blocks[0].kg = 2

@@ -31,6 +31,7 @@ spec fn water_in(pond: Pond) -> Int {
 
 pub fn Yard.new(players: PlayerCount, supply: Size) -> Yard {
   claim result.supplied == supply and result.ponds.all(pond => pond is :dry)
+  claim result.walls.size == players and result.walls.all(height => height == 0)
 
   Yard {
     ponds: List.filled(players * ponds_per_wall, Pond.dry),
@@ -49,7 +50,7 @@ pub fn Yard.fill(edit self, player: Player, pond: Size, depth: Depth) {
     @ponds == (old @ponds).with_item_at(pond, :water(player, depth))
   }
 
-  claim @supplied == old @supplied
+  claim @supplied == old @supplied and @walls == old @walls
   claim if fails { self == old self }
 
   if pond >= @ponds.size { fail Refusal.no_such_pond }
@@ -61,6 +62,11 @@ pub fn Yard.fill(edit self, player: Player, pond: Size, depth: Depth) {
 
 // Raises the wall that shades a pond.
 pub fn Yard.raise_wall(edit self, pond: Size) {
+  claim succeeds == (pond < @ponds.size and old @walls[pond / 2] < 2)
+  claim if succeeds {
+    @walls == (old @walls).with_item_at(pond / 2, old @walls[pond / 2] + 1)
+  }
+
   claim @ponds == old @ponds and @supplied == old @supplied
   claim if fails { self == old self }
 
@@ -71,6 +77,7 @@ pub fn Yard.raise_wall(edit self, pond: Size) {
 
 // Returns how many blocks a player can cut from a pond, or fails if it doesn't hold their ice.
 pub fn Yard.blocks_to_cut(self, player: Player, pond: Size) -> Depth {
+  claim succeeds == (pond < @ponds.size and @ponds[pond] is :ice(owner, _) and owner == player)
   claim if succeeds { pond < @ponds.size and @ponds[pond] == :ice(player, result) }
 
   if pond >= @ponds.size { fail Refusal.no_such_pond }
@@ -81,6 +88,8 @@ pub fn Yard.blocks_to_cut(self, player: Player, pond: Size) -> Depth {
 
 pub fn Yard.clear_ice(edit self, pond: Size) {
   require pond < @ponds.size and @ponds[pond] is :ice(_, _)
+  claim @ponds == (old @ponds).with_item_at(pond, :dry)
+  claim @walls == old @walls and @supplied == old @supplied and @left == old @left
 
   @ponds[pond] = :dry
 }
@@ -113,6 +122,10 @@ pub fn Yard.pass_night(edit self, sky: Sky, frost: Frost, supply: Size) {
     }
   }
 
+  claim every at, pond in @ponds {
+    pond == overnight((old @ponds)[at], @walls[at / 2], sky, frost)
+  }
+
   @ponds = List.filled_by(@ponds.size, at => after_night(@ponds[at], @shade(at), sky, frost))
   @supplied = supply
   @left = supply
@@ -121,4 +134,16 @@ pub fn Yard.pass_night(edit self, sky: Sky, frost: Frost, supply: Size) {
 fn after_night(pond: Pond, shade: Height, sky: Sky, frost: Frost) -> Pond {
   :water(owner, depth) = pond else return pond
   if freezes(depth, shade, sky, frost) { :ice(owner, depth) } else { :dry }
+}
+
+// What the night makes of a pond, in the numbers that the `rules` command gives.
+pub spec fn overnight(pond: Pond, wall_height: Int, sky: Sky, frost: Int) -> Pond {
+  :water(owner, depth) = pond else return pond
+  cold = match sky {
+    :cloudy => 0
+    :hazy => 1
+    :clear => 2
+  }
+
+  if frost + cold + 2 * wall_height >= 2 * depth { :ice(owner, depth) } else { :dry }
 }
