@@ -1,11 +1,13 @@
 // One game: whose turn it is, what each move does, and what the weather does between rounds.
 // A round is a winter's day or a summer's market. In each, players place one worker at a turn.
+part rulebook
+
 import ./market { Market }
 import ./pit { Pit, Weight }
 import ./players { Player, PlayerCount }
 import ./refusal { Refusal }
 import ./weather { Frost, Heat, Sky, Year, winter_days }
-import ./yard { Depth, Yard }
+import ./yard { Depth, Pond, Yard }
 
 pub const workers_per_round = 3
 
@@ -49,8 +51,18 @@ pub type Game {
   pub readonly buyers: Size = 0,  // how many are left at this market
   pub readonly coins: List<Size>,
 }
+  claim @turn < @players and @workers.size == @players and @coins.size == @players
+  claim @yard.walls.size == @players and @pit.stacks.size == 2 * @players + 1
+  // The channel's supply is the weather's. Yard claims that no more than that is drawn.
+  claim @yard.supplied == supply_of(self)
+  claim every method { @year == old @year and @players == old @players }
 
 pub fn Game.new(players: PlayerCount, year: Year) -> Game {
+  claim result.players == players and result.year == year and result.phase == :winter(0)
+  claim result.yard.ponds.all(pond => pond is :dry)
+  claim result.pit.stacks.all(stack => stack.blocks.is_empty() and stack.straw == 0)
+  claim result.coins.all(coins => coins == 0)
+
   Game {
     year,
     players,
@@ -68,6 +80,12 @@ fn supply_on(day: DayNumber, players: PlayerCount, year: Year) -> Size {
 
 // Returns the forecast for tonight, or none if there are no more freezing nights.
 pub fn Game.forecast(self) -> Sky? {
+  claim if @phase is :winter(day) and day < 4 {
+    result == @year.days[day].sky
+  } else {
+    result is none
+  }
+
   if @phase is :winter(day) and day < winter_days - 1 { @year.days[day].sky } else { none }
 }
 
@@ -100,6 +118,31 @@ pub fn Game.steward_move(self) -> Move {
 pub fn Game.play(edit self, player: Player, move: Move) -> List<Event> {
   claim if succeeds { player == old @turn and old @phase is not :over }
   claim if fails { self == old self }
+
+  // No round comes twice. None is skipped either, except that summer ends when the pit is empty.
+  spec round = round_of(old self)
+  claim round_of(self) == round
+    or round_of(self) == round + 1
+    or (round >= 4 and @phase is :over and @pit.stacks.all(stack => stack.blocks.is_empty()))
+
+  // The supply comes once, in the morning, and then only goes down by what's drawn.
+  claim if succeeds {
+    @yard.left
+      == if @phase == old @phase { old @yard.left - water_drawn(move) } else { supply_of(self) }
+  }
+
+  // A pond only changes if it's filled or cut, or by that night's sky and frost.
+  claim if succeeds {
+    every at, pond in @yard.ponds {
+      worked = pond_after(old self, at, player, move)
+      if old @phase is :winter(day) and day < 4 and @phase != old @phase {
+        pond
+          == yard.overnight(worked, @yard.walls[at / 2], @year.days[day].sky, @year.days[day].frost)
+      } else {
+        pond == worked
+      }
+    }
+  }
 
   // A sale is of the seller's own block, with nothing on top of it.
   claim if succeeds and move is :sell(column) { pit.is_on_top(old @pit.stacks[column], player) }
@@ -171,13 +214,14 @@ fn Game.cut(edit self, player: Player, pond: Size, named: [Size]) -> Event {
 }
 
 fn Game.hand_on_turn(edit self, edit events: List<Event>) {
-  var next = @first_to_act(@turn + 1)
-  while next is none {
-    @end_round(edit events)
-    next = @first_to_act(@rounds_played() else return)
+  if @first_to_act(@turn + 1) is some(next) {
+    @turn = next
+    return
   }
 
-  @turn = next else panic("the loop found a player")
+  @end_round(edit events)
+  opener = @rounds_played() else return
+  @turn = @first_to_act(opener) else panic("somebody can act in a new round")
 }
 
 // The right to open a round moves one seat on each time. Returns none once the game is over.
@@ -247,6 +291,8 @@ fn Game.melt(edit self, edit events: List<Event>, heat: Heat) {
 
 // Ends the game instead if there's no market left, or no ice.
 fn Game.open_market(edit self, edit events: List<Event>, next: Market?) {
+  proved require supply_of(self) == 0
+
   if next is some(market) and @pit.block_count() > 0 {
     @phase = :summer(market)
     @buyers = market.buyers_per_player * @players
