@@ -3,7 +3,7 @@
 part rulebook
 
 import ./market { Market }
-import ./pit { Pit, Weight }
+import ./pit { Block, Pit, Stack, Weight }
 import ./players { Player, PlayerCount }
 import ./refusal { Refusal }
 import ./weather { Frost, Heat, Sky, Year, winter_days }
@@ -91,6 +91,8 @@ pub fn Game.forecast(self) -> Sky? {
 
 // Returns the heat that will follow this market, or none if it's the last or it isn't summer.
 pub fn Game.heat_ahead(self) -> Heat? {
+  claim result == heat_after(self)
+
   if @phase is :summer(market) { @year.heats.get(Int(market)) } else { none }
 }
 
@@ -141,6 +143,35 @@ pub fn Game.play(edit self, player: Player, move: Move) -> List<Event> {
       } else {
         pond == worked
       }
+    }
+  }
+
+  // In winter the pit only gains the blocks that are cut. In summer it loses the block that's sold,
+  // and it melts once as each market but the last closes, at the heat that was announced.
+  claim if succeeds {
+    every column, stack in @pit.stacks {
+      stack.blocks
+        == if old @phase is :winter(_) {
+          old @pit.stacks[column].blocks + blocks_cut(old self, column, player, move)
+        } else if @phase != old @phase and heat_after(old self) is some(heat) {
+          pit.after_heat(stacks_after_sale(old self, move), column, heat)
+        } else {
+          stacks_after_sale(old self, move)[column].blocks
+        }
+    }
+  }
+
+  // Straw and walls go up by one when they're worked on, and never come down.
+  claim if succeeds {
+    every column, stack in @pit.stacks {
+      stack.straw
+        == old @pit.stacks[column].straw + if move is :straw(at) and at == column { 1 } else { 0 }
+    }
+  }
+
+  claim if succeeds {
+    every wall, height in @yard.walls {
+      height == old @yard.walls[wall] + if move is :wall(pond) and pond / 2 == wall { 1 } else { 0 }
     }
   }
 
@@ -203,13 +234,40 @@ fn Game.trade(edit self, player: Player, move: Move, market: Market) -> Event {
 }
 
 fn Game.cut(edit self, player: Player, pond: Size, named: [Size]) -> Event {
+  // The pond's ice all goes into the pit, a block for each measure, and the pond is left dry.
+  claim if succeeds {
+    old @yard.ponds[pond] is :ice(owner, _)
+      and owner == player
+      and @yard.ponds == (old @yard.ponds).with_item_at(pond, :dry)
+  }
+
+  claim if succeeds {
+    every column, stack in @pit.stacks {
+      before = old @pit.stacks[column]
+      stack.straw == before.straw
+        and stack.blocks
+          == before.blocks + fresh_blocks(player, cut_onto(old self, column, pond, named))
+    }
+  }
+
   blocks = @yard.blocks_to_cut(player, pond)
   columns = if named is [only] { List.filled(blocks, only) } else { copy named }
   if columns.size != blocks { fail Refusal.wrong_column_count }
   if not columns.all(column => @pit.has_column(column)) { fail Refusal.no_such_column }
 
   @yard.clear_ice(pond)
-  for column in columns { @pit.stack(player, column) }
+  for done, column in columns {
+    invariant @pit.stacks.size == (old @pit.stacks).size
+    invariant every at, stack in @pit.stacks {
+      before = old @pit.stacks[at]
+      stack.straw == before.straw
+        and stack.blocks
+          == before.blocks + fresh_blocks(player, columns[..done].count(c => c == at))
+    }
+
+    @pit.stack(player, column)
+  }
+
   :stacked(player, pond, columns)
 }
 

@@ -113,10 +113,7 @@ pub fn Pit.exposed_sides(self, column: Size, level: Size) -> Int {
 // All blocks melt at once, as they stood beforehand. Then those above a block that's gone settle.
 pub fn Pit.melt(edit self, heat: Heat) {
   claim @stacks.size == (old @stacks).size
-  claim every column, stack in @stacks {
-    stack.blocks == (old self).thawed(column, heat).filter(block => block.kg > 0)
-  }
-
+  claim every column, stack in @stacks { stack.blocks == after_heat(old @stacks, column, heat) }
   claim every column, stack in @stacks { stack.straw == (old @stacks)[column].straw }
 
   @stacks = List.filled_by(@stacks.size, column => Stack {
@@ -128,11 +125,7 @@ pub fn Pit.melt(edit self, heat: Heat) {
 // Returns a stack's blocks as the heat would leave them, with a weight of 0 for any that's gone.
 fn Pit.thawed(self, column: Size, heat: Heat) -> List<Block> {
   require @has_column(column)
-  claim result.size == @stacks[column].blocks.size
-  claim every level, block in @stacks[column].blocks {
-    loss = open_sides(@stacks, column, level) * (5 - @stacks[column].straw) * heat
-    result[level].owner == block.owner and result[level].kg == max(block.kg - loss, 0)
-  }
+  claim result == shrunk(@stacks, column, heat)
 
   // Ice never grows, a block that's enclosed loses nothing, and no straw saves one that isn't.
   claim every level, block in @stacks[column].blocks {
@@ -151,7 +144,20 @@ fn Pit.thawed(self, column: Size, heat: Heat) -> List<Block> {
   })
 }
 
-// The melting rule is stated with these, which see where the blocks are but not whose they are.
+// The melting rule: the blocks that a spell of heat leaves in a column, from the floor up.
+pub spec fn after_heat(stacks: [Stack], column: Int, heat: Heat) -> [Block] {
+  shrunk(stacks, column, heat).filter(block => block.kg > 0)
+}
+
+spec fn shrunk(stacks: [Stack], column: Int, heat: Heat) -> [Block] {
+  stack = stacks.get(column) else return []
+  range_list(0, stack.blocks.size).map(level => {
+    loss = open_sides(stacks, column, level) * (5 - stack.straw) * heat
+    Block { owner: stack.blocks[level].owner, kg: max(stack.blocks[level].kg - loss, 0) }
+  })
+}
+
+// These see where the blocks are, but not whose they are.
 spec fn open_sides(stacks: [Stack], column: Int, level: Int) -> Int {
   air(stacks, column - 1, level) + air(stacks, column + 1, level) + air(stacks, column, level + 1)
 }

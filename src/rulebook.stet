@@ -28,3 +28,33 @@ spec fn pond_after(game: Game, at: Int, player: Player, move: Move) -> Pond {
     else => game.yard.ponds.get(at) else :dry
   }
 }
+
+// How many blocks a cut puts on a column.
+spec fn cut_onto(game: Game, column: Int, pond: Int, named: [Size]) -> Int {
+  if named.size != 1 { return named.count(each => each == column) }
+  if named[0] == column and game.yard.ponds.get(pond) is some(:ice(_, depth)) { depth } else { 0 }
+}
+
+spec fn fresh_blocks(owner: Player, count: Int) -> [Block] {
+  range_list(0, count).map(_ => Block { owner, kg: 30 })
+}
+
+spec fn blocks_cut(game: Game, column: Int, player: Player, move: Move) -> [Block] {
+  :cut(pond, named) = move else return []
+  fresh_blocks(player, cut_onto(game, column, pond, named))
+}
+
+// The pit as a move in summer leaves it, before any of it melts.
+spec fn stacks_after_sale(game: Game, move: Move) -> [Stack] {
+  stacks = game.pit.stacks
+  if move is :sell(column) and stacks.get(column) is some(stack) and stack.blocks.size > 0 {
+    stacks.with_item_at(column, Stack { ..stack, blocks: stack.blocks[..stack.blocks.size - 1] })
+  } else {
+    stacks
+  }
+}
+
+// The heat that follows this round. Only the first five markets have one.
+spec fn heat_after(game: Game) -> Heat? {
+  if 5 <= round_of(game) < 10 { game.year.heats[round_of(game) - 5] } else { none }
+}
