@@ -56,6 +56,13 @@ pub type Game {
   // The channel's supply is the weather's. Yard claims that no more than that is drawn.
   claim @yard.supplied == supply_of(self)
   claim every method { @year == old @year and @players == old @players }
+  // Whatever the rules say, nothing but a new day's supply adds to the water and ice in the game,
+  // and nobody is paid unless that stock goes down by a block. So no block is paid for twice.
+  claim every method {
+    brought = if @phase == old @phase { 0 } else { supply_of(self) }
+    paid_for = if @coins == old @coins { 0 } else { 1 }
+    stock_of(self) + paid_for <= stock_of(old self) + brought
+  }
 
 pub fn Game.new(players: PlayerCount, year: Year) -> Game {
   claim result.players == players and result.year == year and result.phase == :winter(0)
@@ -121,59 +128,8 @@ pub fn Game.play(edit self, player: Player, move: Move) -> List<Event> {
   claim if succeeds { player == old @turn and old @phase is not :over }
   claim if fails { self == old self }
 
-  // No round comes twice. None is skipped either, except that summer ends when the pit is empty.
-  spec round = round_of(old self)
-  claim round_of(self) == round
-    or round_of(self) == round + 1
-    or (round >= 4 and @phase is :over and @pit.stacks.all(stack => stack.blocks.is_empty()))
-
-  // The supply comes once, in the morning, and then only goes down by what's drawn.
-  claim if succeeds {
-    @yard.left
-      == if @phase == old @phase { old @yard.left - water_drawn(move) } else { supply_of(self) }
-  }
-
-  // A pond only changes if it's filled or cut, or by that night's sky and frost.
-  claim if succeeds {
-    every at, pond in @yard.ponds {
-      worked = pond_after(old self, at, player, move)
-      if old @phase is :winter(day) and day < 4 and @phase != old @phase {
-        pond
-          == yard.overnight(worked, @yard.walls[at / 2], @year.days[day].sky, @year.days[day].frost)
-      } else {
-        pond == worked
-      }
-    }
-  }
-
-  // In winter the pit only gains the blocks that are cut. In summer it loses the block that's sold,
-  // and it melts once as each market but the last closes, at the heat that was announced.
-  claim if succeeds {
-    every column, stack in @pit.stacks {
-      stack.blocks
-        == if old @phase is :winter(_) {
-          old @pit.stacks[column].blocks + blocks_cut(old self, column, player, move)
-        } else if @phase != old @phase and heat_after(old self) is some(heat) {
-          pit.after_heat(stacks_after_sale(old self, move), column, heat)
-        } else {
-          stacks_after_sale(old self, move)[column].blocks
-        }
-    }
-  }
-
-  // Straw and walls go up by one when they're worked on, and never come down.
-  claim if succeeds {
-    every column, stack in @pit.stacks {
-      stack.straw
-        == old @pit.stacks[column].straw + if move is :straw(at) and at == column { 1 } else { 0 }
-    }
-  }
-
-  claim if succeeds {
-    every wall, height in @yard.walls {
-      height == old @yard.walls[wall] + if move is :wall(pond) and pond / 2 == wall { 1 } else { 0 }
-    }
-  }
+  // The rounds, the channel, the ponds, the walls and the pit change just as rulebook.stet says.
+  claim if succeeds { follows_rules(old self, self, player, move) }
 
   // A sale is of the seller's own block, with nothing on top of it.
   claim if succeeds and move is :sell(column) { pit.is_on_top(old @pit.stacks[column], player) }
@@ -200,6 +156,10 @@ pub fn Game.play(edit self, player: Player, move: Move) -> List<Event> {
 }
 
 fn Game.work(edit self, player: Player, move: Move) -> Event {
+  proved require @phase is :winter(_)
+  claim @phase == old @phase
+  claim if succeeds { follows_rules(old self, self, player, move) }
+
   match move {
     :water(pond, depth) => {
       @yard.fill(player, pond, depth)
@@ -220,6 +180,10 @@ fn Game.work(edit self, player: Player, move: Move) -> Event {
 }
 
 fn Game.trade(edit self, player: Player, move: Move, market: Market) -> Event {
+  proved require @phase == :summer(market)
+  claim @phase == old @phase
+  claim if succeeds { follows_rules(old self, self, player, move) }
+
   match move {
     :sell(column) => {
       block = @pit.take_top(player, column)
@@ -258,6 +222,7 @@ fn Game.cut(edit self, player: Player, pond: Size, named: [Size]) -> Event {
   @yard.clear_ice(pond)
   for done, column in columns {
     invariant @pit.stacks.size == (old @pit.stacks).size
+    invariant in_pit(@pit.stacks) == in_pit(old @pit.stacks) + done
     invariant every at, stack in @pit.stacks {
       before = old @pit.stacks[at]
       stack.straw == before.straw
@@ -272,6 +237,8 @@ fn Game.cut(edit self, player: Player, pond: Size, named: [Size]) -> Event {
 }
 
 fn Game.hand_on_turn(edit self, edit events: List<Event>) {
+  claim follows_rules(old self, self, @turn, :pass)
+
   if @first_to_act(@turn + 1) is some(next) {
     @turn = next
     return
@@ -311,6 +278,8 @@ fn Game.can_act(self, player: Player) -> Bool {
 }
 
 fn Game.end_round(edit self, edit events: List<Event>) {
+  claim @phase != old @phase and follows_rules(old self, self, @turn, :pass)
+
   match @phase {
     :winter(day) if day < winter_days - 1 => @pass_night(edit events, day)
     :winter(_) => @open_market(edit events, :early_may)
@@ -325,6 +294,8 @@ fn Game.end_round(edit self, edit events: List<Event>) {
 }
 
 fn Game.pass_night(edit self, edit events: List<Event>, day: DayNumber) {
+  proved require @phase == :winter(day)
+
   tonight = @year.days[day]
   evening = @yard.ponds
   @yard.pass_night(tonight.sky, tonight.frost, supply_on(day + 1, @players, @year))

@@ -2,6 +2,70 @@
 // `rules` command tells players, and apart from the code, so that one slip can't change both.
 part of game
 
+// Whether `after` is what a move makes of `before`, with the weather if the move ends a round.
+spec fn follows_rules(before: Game, after: Game, player: Player, move: Move) -> Bool {
+  round_follows(before, after)
+    and channel_follows(before, after, move)
+    and ponds_follow(before, after, player, move)
+    and blocks_follow(before, after, player, move)
+    and cover_follows(before, after, move)
+}
+
+// No round comes twice. None is skipped either, except that summer ends when the pit is empty.
+spec fn round_follows(before: Game, after: Game) -> Bool {
+  has_run_out = round_of(before) >= 4 and after.pit.stacks.all(stack => stack.blocks.is_empty())
+  after.phase == before.phase
+    or round_of(after) == if has_run_out { 11 } else { round_of(before) + 1 }
+}
+
+// The supply comes once, in the morning, and then only goes down by what's drawn.
+spec fn channel_follows(before: Game, after: Game, move: Move) -> Bool {
+  if after.phase != before.phase { return after.yard.left == supply_of(after) }
+  after.yard.left == before.yard.left - water_drawn(move)
+}
+
+// A pond only changes if it's filled or cut, or by that night's sky and frost.
+spec fn ponds_follow(before: Game, after: Game, player: Player, move: Move) -> Bool {
+  every at, pond in after.yard.ponds {
+    worked = pond_after(before, at, player, move)
+    if before.phase is :winter(day) and day < 4 and after.phase != before.phase {
+      night = before.year.days[day]
+      pond == yard.overnight(worked, after.yard.walls[at / 2], night.sky, night.frost)
+    } else {
+      pond == worked
+    }
+  }
+}
+
+// In winter the pit only gains the blocks that are cut. In summer it loses the block that's sold,
+// and it melts once as each market but the last closes, at the heat that was announced.
+spec fn blocks_follow(before: Game, after: Game, player: Player, move: Move) -> Bool {
+  after.pit.stacks.size == before.pit.stacks.size and every column, stack in after.pit.stacks {
+    stack.blocks
+      == if before.phase is :winter(_) {
+        before.pit.stacks[column].blocks + blocks_cut(before, column, player, move)
+      } else if after.phase != before.phase and heat_after(before) is some(heat) {
+        pit.after_heat(stacks_after_sale(before, move), column, heat)
+      } else {
+        stacks_after_sale(before, move)[column].blocks
+      }
+  }
+}
+
+// Straw and walls go up by one when they're worked on, and never come down.
+spec fn cover_follows(before: Game, after: Game, move: Move) -> Bool {
+  if after.players != before.players { return false }
+  is_straw_right = every column, stack in after.pit.stacks {
+    packed = if move is :straw(at) and at == column { 1 } else { 0 }
+    stack.straw == before.pit.stacks[column].straw + packed
+  }
+
+  is_straw_right and every wall, height in after.yard.walls {
+    raised = if move is :wall(pond) and pond / 2 == wall { 1 } else { 0 }
+    height == before.yard.walls[wall] + raised
+  }
+}
+
 // Rounds 0 to 4 are winter's days, 5 to 10 are the markets, and 11 is the end.
 spec fn round_of(game: Game) -> Int {
   match game.phase {
@@ -58,3 +122,17 @@ spec fn stacks_after_sale(game: Game, move: Move) -> [Stack] {
 spec fn heat_after(game: Game) -> Heat? {
   if 5 <= round_of(game) < 10 { game.year.heats[round_of(game) - 5] } else { none }
 }
+
+// All the water and ice there is, in measures and blocks, which count the same.
+spec fn stock_of(game: Game) -> Int {
+  game.yard.left + in_ponds(game.yard.ponds) + in_pit(game.pit.stacks)
+}
+
+spec fn in_ponds(ponds: [Pond]) -> Int {
+  ponds.sum(pond => match pond {
+    :dry => 0
+    :water(_, depth) | :ice(_, depth) => depth
+  })
+}
+
+spec fn in_pit(stacks: [Stack]) -> Int { stacks.sum(stack => stack.blocks.size) }
