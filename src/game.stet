@@ -53,6 +53,7 @@ pub type Game {
 }
   claim @turn < @players and @workers.size == @players and @coins.size == @players
   claim @yard.walls.size == @players and @pit.stacks.size == 2 * @players + 1
+  claim every stack in @pit.stacks { stack.blocks.all(block => block.owner < @players) }
   // The channel's supply is the weather's. Yard claims that no more than that is drawn.
   claim @yard.supplied == supply_of(self)
   claim every method { @year == old @year and @players == old @players }
@@ -69,6 +70,7 @@ pub fn Game.new(players: PlayerCount, year: Year) -> Game {
   claim result.yard.ponds.all(pond => pond is :dry)
   claim result.pit.stacks.all(stack => stack.blocks.is_empty() and stack.straw == 0)
   claim result.coins.all(coins => coins == 0)
+  claim is_playable(result)
 
   Game {
     year,
@@ -116,6 +118,8 @@ pub fn Game.leaders(self) -> List<Player> {
 // The move that's made for an absent player. It sells what it can, so that blocks which nobody is
 // playing for don't keep the others' ice buried.
 pub fn Game.steward_move(self) -> Move {
+  claim @phase is :over or is_allowed(self, @turn, result)
+
   if @phase is :summer(_) and @pit.uncovered(@turn).first() is some(column) {
     :sell(column)
   } else {
@@ -125,8 +129,15 @@ pub fn Game.steward_move(self) -> Move {
 
 // Makes a player's move, and plays on until somebody has a choice to make or the game is over.
 pub fn Game.play(edit self, player: Player, move: Move) -> List<Event> {
+  proved require is_playable(self)
+  claim never panics
   claim if succeeds { player == old @turn and old @phase is not :over }
+  claim succeeds == is_allowed(old self, player, move)
   claim if fails { self == old self }
+
+  // Each move uses up a worker or ends the round, and leaves the turn with someone who can move.
+  claim if succeeds { is_playable(self) }
+  claim if succeeds and @phase == old @phase { @workers.sum() < (old @workers).sum() }
 
   // The rounds, the channel, the ponds, the walls and the pit change just as rulebook.stet says.
   claim if succeeds { follows_rules(old self, self, player, move) }
@@ -156,7 +167,7 @@ pub fn Game.play(edit self, player: Player, move: Move) -> List<Event> {
 }
 
 fn Game.work(edit self, player: Player, move: Move) -> Event {
-  proved require @phase is :winter(_)
+  proved require @phase is :winter(_) and player == @turn
   claim @phase == old @phase
   claim if succeeds { follows_rules(old self, self, player, move) }
 
@@ -180,7 +191,8 @@ fn Game.work(edit self, player: Player, move: Move) -> Event {
 }
 
 fn Game.trade(edit self, player: Player, move: Move, market: Market) -> Event {
-  proved require @phase == :summer(market)
+  proved require @phase == :summer(market) and player == @turn and is_playable(self)
+  claim never panics
   claim @phase == old @phase
   claim if succeeds { follows_rules(old self, self, player, move) }
 
@@ -198,6 +210,8 @@ fn Game.trade(edit self, player: Player, move: Move, market: Market) -> Event {
 }
 
 fn Game.cut(edit self, player: Player, pond: Size, named: [Size]) -> Event {
+  proved require player == @turn
+
   // The pond's ice all goes into the pit, a block for each measure, and the pond is left dry.
   claim if succeeds {
     old @yard.ponds[pond] is :ice(owner, _)
@@ -237,6 +251,8 @@ fn Game.cut(edit self, player: Player, pond: Size, named: [Size]) -> Event {
 }
 
 fn Game.hand_on_turn(edit self, edit events: List<Event>) {
+  proved require @phase is not :over
+  claim never panics
   claim follows_rules(old self, self, @turn, :pass)
 
   if @first_to_act(@turn + 1) is some(next) {
@@ -260,6 +276,12 @@ fn Game.rounds_played(self) -> Size? {
 
 // Goes once round the table from `start`, which may be past the last seat.
 fn Game.first_to_act(self, start: Size) -> Player? {
+  claim if result is some(player) {
+    has_move(self, player)
+  } else {
+    every player in 0..@players { not has_move(self, player) }
+  }
+
   for offset in 0..@players {
     player = (start + offset) % @players
     if @can_act(player) { return player }
@@ -278,6 +300,8 @@ fn Game.can_act(self, player: Player) -> Bool {
 }
 
 fn Game.end_round(edit self, edit events: List<Event>) {
+  proved require @phase is not :over
+  claim never panics
   claim @phase != old @phase and follows_rules(old self, self, @turn, :pass)
 
   match @phase {

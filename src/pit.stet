@@ -18,6 +18,7 @@ pub data Block { owner: Player, kg: Weight }
 pub data Stack { blocks: List<Block> = [], straw: Bales = 0 }
 
 pub type Pit { pub readonly stacks: List<Stack> }
+  claim @stacks.size <= 9
 
 pub fn Pit.new(players: PlayerCount) -> Pit {
   claim result.stacks.size == 2 * players + 1
@@ -28,8 +29,13 @@ pub fn Pit.new(players: PlayerCount) -> Pit {
 
 pub fn Pit.block_count(self) -> Int { @stacks.sum(stack => stack.blocks.size) }
 
-pub fn Pit.total_kg(self) -> Int {
-  @stacks.sum(stack => stack.blocks.sum(block => Int(block.kg)))
+pub fn Pit.total_kg(self) -> Int { @stacks.sum(stack => stack.total_kg()) }
+
+fn Stack.total_kg(self) -> Int {
+  claim never panics
+  claim 0 <= result <= 30 << 48
+
+  @blocks.sum(block => Int(block.kg))
 }
 
 pub fn Pit.has_column(self, column: Size) -> Bool { column < @stacks.size }
@@ -64,6 +70,9 @@ pub fn Pit.pack_straw(edit self, column: Size) {
 
 // Returns the columns that have one of the player's blocks on top.
 pub fn Pit.uncovered(self, player: Player) -> List<Size> {
+  claim every column in result { column < @stacks.size and is_on_top(@stacks[column], player) }
+  claim result.is_empty() == not @stacks.any(stack => is_on_top(stack, player))
+
   var columns = List<Size>()
   for column, stack in @stacks {
     if stack.blocks.last() is some(top) and top.owner == player { columns.push(column) }

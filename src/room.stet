@@ -30,6 +30,7 @@ pub type Room {
   deadline: MonotonicTime? = none,  // for this turn, or none if there's no game or it's paused
   pub readonly deserted_since: MonotonicTime? = none,
 }
+  claim if @game is some(current) { game.is_playable(current) and current.players == @seats.size }
 
 pub fn Room.new() -> Room { Room {} }
 

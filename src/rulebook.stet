@@ -136,3 +136,43 @@ spec fn in_ponds(ponds: [Pond]) -> Int {
 }
 
 spec fn in_pit(stacks: [Stack]) -> Int { stacks.sum(stack => stack.blocks.size) }
+
+spec fn is_allowed(game: Game, player: Player, move: Move) -> Bool {
+  if game.phase is :over or player != game.turn { return false }
+  is_winter = game.phase is :winter(_)
+  match move {
+    :water(pond, depth) =>
+      is_winter and game.yard.ponds.get(pond) is some(:dry) and depth <= game.yard.left
+    :wall(pond) => is_winter and game.yard.walls.get(pond / 2) is some(height) and height < 2
+    :cut(pond, columns) => {
+      some(:ice(owner, depth)) = game.yard.ponds.get(pond) else return false
+      is_winter
+        and owner == player
+        and (columns.size == 1 or columns.size == depth)
+        and columns.all(column => column < game.pit.stacks.size)
+    }
+    :straw(column) => is_winter and game.pit.stacks.get(column) is some(stack) and stack.straw < 3
+    :sell(column) =>
+      not is_winter and game.pit.stacks.get(column) is some(stack) and pit.is_on_top(stack, player)
+    :pass => true
+  }
+}
+
+// What holds between moves, though not partway through one.
+pub spec fn is_playable(game: Game) -> Bool {
+  (game.phase is :over or has_move(game, game.turn)) and are_coins_bounded(game)
+}
+
+spec fn has_move(game: Game, player: Player) -> Bool {
+  has_sale = game.buyers > 0 and game.pit.stacks.any(stack => pit.is_on_top(stack, player))
+  game.workers.get(player) is some(workers)
+    and workers > 0
+    and (game.phase is :winter(_) or (game.phase is :summer(_) and has_sale))
+}
+
+// No worker earns more than 30 kg at 9 coins. This is only here to show that coins can't overflow.
+spec fn are_coins_bounded(game: Game) -> Bool {
+  every player, coins in game.coins {
+    coins + 270 * game.workers[player] <= 270 * 3 * (round_of(game) + 1)
+  }
+}
