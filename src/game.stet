@@ -52,6 +52,7 @@ pub type Game {
   pub readonly coins: List<Size>,
 }
   claim @turn < @players and @workers.size == @players and @coins.size == @players
+  claim @workers.all(workers => workers <= 3)
   claim @yard.walls.size == @players and @pit.stacks.size == 2 * @players + 1
   claim every stack in @pit.stacks { stack.blocks.all(block => block.owner < @players) }
   // The channel's supply is the weather's. Yard claims that no more than that is drawn.
@@ -119,6 +120,9 @@ pub fn Game.leaders(self) -> List<Player> {
 // playing for don't keep the others' ice buried.
 pub fn Game.steward_move(self) -> Move {
   claim @phase is :over or is_allowed(self, @turn, result)
+  claim (result is :sell(_))
+    == (@phase is :summer(_) and @pit.stacks.any(stack => pit.is_on_top(stack, @turn)))
+  claim result is :sell(_) | :pass
 
   if @phase is :summer(_) and @pit.uncovered(@turn).first() is some(column) {
     :sell(column)
@@ -137,7 +141,7 @@ pub fn Game.play(edit self, player: Player, move: Move) -> List<Event> {
 
   // Each move uses up a worker or ends the round, and leaves the turn with someone who can move.
   claim if succeeds { is_playable(self) }
-  claim if succeeds and @phase == old @phase { @workers.sum() < (old @workers).sum() }
+  claim if succeeds { moves_left(self) < moves_left(old self) }
 
   // The rounds, the channel, the ponds, the walls and the pit change just as rulebook.stet says.
   claim if succeeds { follows_rules(old self, self, player, move) }
@@ -303,6 +307,7 @@ fn Game.end_round(edit self, edit events: List<Event>) {
   proved require @phase is not :over
   claim never panics
   claim @phase != old @phase and follows_rules(old self, self, @turn, :pass)
+  claim @phase is :over or any player in 0..@players { has_move(self, player) }
 
   match @phase {
     :winter(day) if day < winter_days - 1 => @pass_night(edit events, day)
@@ -315,6 +320,12 @@ fn Game.end_round(edit self, edit events: List<Event>) {
   }
 
   @workers = List.filled(@players, Size(workers_per_round))
+
+  // In winter anyone can move, and in summer the owner of any top block can.
+  prove if @phase is :winter(_) { has_move(self, 0) }
+  prove every stack in @pit.stacks {
+    if @phase is :summer(_) and stack.blocks.last() is some(top) { has_move(self, top.owner) }
+  }
 }
 
 fn Game.pass_night(edit self, edit events: List<Event>, day: DayNumber) {

@@ -31,8 +31,50 @@ pub type Room {
   pub readonly deserted_since: MonotonicTime? = none,
 }
   claim if @game is some(current) { game.is_playable(current) and current.players == @seats.size }
+  // A game only waits for a player who's here, and only with their clock running.
+  claim every pub method {
+    if waits_fairly(old self) { waits_fairly(self) }
+  }
+  // Coming, going and looking neither add time to a turn nor take any away.
+  claim every pub method except [start, play, quit, enforce_deadline] {
+    old @deadline is none or @deadline == old @deadline
+  }
+  // Nobody moves for a player unless they're away, which takes quitting or running out of time.
+  claim every pub method except [play, quit, enforce_deadline] {
+    before Game.play(_, mover, _) { is_away(old self, mover) }
+  }
+  claim every pub method except [quit, enforce_deadline] {
+    if waits_fairly(old self) {
+      every player in 0..@seats.size { not is_away(self, player) or is_away(old self, player) }
+    }
+  }
 
-pub fn Room.new() -> Room { Room {} }
+spec fn is_away(room: Room, player: Int) -> Bool {
+  room.seats.get(player) is some(seat) and seat.is_away
+}
+
+spec fn sits_at(room: Room, player: Int, client: ClientId) -> Bool {
+  room.seats.get(player) is some(seat) and seat.client == client
+}
+
+spec fn is_late(room: Room, player: Int, now: MonotonicTime) -> Bool {
+  room.game is some(current)
+    and current.turn == player
+    and room.deadline is some(due)
+    and now >= due
+}
+
+spec fn waits_fairly(room: Room) -> Bool {
+  current = room.game else return room.deadline is none and room.seats.all(seat => not seat.is_away)
+  if room.seats.all(seat => seat.is_away) { return room.deadline is none }
+  current.phase is not :over and not is_away(room, current.turn) and room.deadline is not none
+}
+
+pub fn Room.new() -> Room {
+  claim waits_fairly(result)
+
+  Room {}
+}
 
 // A room closes when it has no seats, or when everyone has been disconnected for a while.
 pub fn Room.should_close(self, now: MonotonicTime) -> Bool {
@@ -93,6 +135,12 @@ pub fn Room.play(
   move: Move,
   now: MonotonicTime,
 ) {
+  claim before Game.play(_, mover, made) {
+    is_away(old self, mover) or (sits_at(old self, mover, client) and made == move)
+  }
+
+  claim if fails { self == old self and mail == old mail }
+
   @make_move(edit mail, @seat_of(client), move)
   @begin_turn(edit mail, now)
 }
@@ -100,6 +148,15 @@ pub fn Room.play(
 pub fn Room.is_overdue(self, now: MonotonicTime) -> Bool { @deadline is some(due) and now >= due }
 
 pub fn Room.enforce_deadline(edit self, edit mail: List<Message>, now: MonotonicTime) {
+  claim before Game.play(_, mover, _) { is_away(old self, mover) or is_late(old self, mover, now) }
+  claim every player in 0..@seats.size {
+    not is_away(self, player) or is_away(old self, player) or is_late(old self, player, now)
+  }
+
+  claim every player in 0..@seats.size {
+    if is_late(old self, player, now) { is_away(self, player) or @game is none }
+  }
+
   if not @is_overdue(now) { return }
   player = @game?.turn else panic("only a game has a deadline")
   @tell_all(edit mail, "{@seats[player].name} has run out of time.")
@@ -107,6 +164,14 @@ pub fn Room.enforce_deadline(edit self, edit mail: List<Message>, now: Monotonic
 }
 
 pub fn Room.quit(edit self, edit mail: List<Message>, client: ClientId, now: MonotonicTime) {
+  claim before Game.play(_, mover, _) {
+    is_away(old self, mover) or sits_at(old self, mover, client)
+  }
+
+  claim every player in 0..@seats.size {
+    not is_away(self, player) or is_away(old self, player) or sits_at(old self, player, client)
+  }
+
   player = @seat_of(client)
   if @game is not none and not @seats[player].is_away { @mark_away(edit mail, player, now) }
 }
@@ -133,6 +198,13 @@ pub fn Room.mark_present(
 fn Room.is_everyone_away(self) -> Bool { @seats.all(seat => seat.is_away) }
 
 fn Room.make_move(edit self, edit mail: List<Message>, player: Player, move: Move) {
+  claim succeeds == (old @game is some(current) and game.is_allowed(current, player, move))
+  claim @seats == old @seats and @deadline == old @deadline
+  claim if fails { self == old self and mail == old mail }
+  claim if succeeds {
+    @game is some(now) and old @game is some(was) and game.moves_left(now) < game.moves_left(was)
+  }
+
   var game = @game else fail Refusal.no_game
   for event in game.play(player, move) {
     @tell_all(edit mail, narration.describe(event, game, @names()))
@@ -144,12 +216,24 @@ fn Room.make_move(edit self, edit mail: List<Message>, player: Player, move: Mov
 // Lets the steward move until a player who's here has the turn, and starts that player's clock.
 // With nobody here the game is paused, so that a break doesn't play it out to the end.
 fn Room.begin_turn(edit self, edit mail: List<Message>, now: MonotonicTime) {
+  // The steward's moves are never refused, and come to an end.
+  claim Room.make_move never failed
+  claim terminates
+
+  claim before Game.play(_, mover, _) { is_away(old self, mover) }
+  claim every player in 0..@seats.size { not is_away(self, player) or is_away(old self, player) }
+  claim if old @game is not none { waits_fairly(self) }
+  claim @deadline is none or @deadline == now + 3m
+
   @deadline = none
   if @is_everyone_away() {
     return @tell_all(edit mail, "Everyone is away, so the game is paused.")
   }
 
   loop {
+    invariant @seats == old @seats and @deadline is none
+    decreases if @game is some(current) { game.moves_left(current) } else { 0 }
+
     game = @game else panic("there are only turns in a game")
     if game.phase is :over { return @clear_table(edit mail) }
     if not @seats[game.turn].is_away { break }

@@ -137,7 +137,7 @@ spec fn in_ponds(ponds: [Pond]) -> Int {
 
 spec fn in_pit(stacks: [Stack]) -> Int { stacks.sum(stack => stack.blocks.size) }
 
-spec fn is_allowed(game: Game, player: Player, move: Move) -> Bool {
+pub spec fn is_allowed(game: Game, player: Player, move: Move) -> Bool {
   if game.phase is :over or player != game.turn { return false }
   is_winter = game.phase is :winter(_)
   match move {
@@ -162,6 +162,9 @@ spec fn is_allowed(game: Game, player: Player, move: Move) -> Bool {
 pub spec fn is_playable(game: Game) -> Bool {
   (game.phase is :over or has_move(game, game.turn)) and are_coins_bounded(game)
 }
+
+// No game lasts longer than this, since a round has at most 12 workers.
+pub spec fn moves_left(game: Game) -> Int { 13 * (11 - round_of(game)) + game.workers.sum() }
 
 spec fn has_move(game: Game, player: Player) -> Bool {
   has_sale = game.buyers > 0 and game.pit.stacks.any(stack => pit.is_on_top(stack, player))
