@@ -137,11 +137,14 @@ pub fn Game.play(edit self, player: Player, move: Move) -> List<Event> {
   claim never panics
   claim if succeeds { player == old @turn and old @phase is not :over }
   claim succeeds == is_allowed(old self, player, move)
+  claim if fails why { refusal_of(old self, player, move) == why }
   claim if fails { self == old self }
 
   // Each move uses up a worker or ends the round, and leaves the turn with someone who can move.
   claim if succeeds { is_playable(self) }
   claim if succeeds { moves_left(self) < moves_left(old self) }
+
+  claim if succeeds { turn_follows(old self, self, player, move) }
 
   // The rounds, the channel, the ponds, the walls and the pit change just as rulebook.stet says.
   claim if succeeds { follows_rules(old self, self, player, move) }
@@ -258,6 +261,13 @@ fn Game.hand_on_turn(edit self, edit events: List<Event>) {
   proved require @phase is not :over
   claim never panics
   claim follows_rules(old self, self, @turn, :pass)
+  claim turn_passes(
+    old self,
+    self,
+    workers_of(old self),
+    old @buyers,
+    first_in(old self, old @turn + 1),
+  )
 
   if @first_to_act(@turn + 1) is some(next) {
     @turn = next
@@ -280,11 +290,7 @@ fn Game.rounds_played(self) -> Size? {
 
 // Goes once round the table from `start`, which may be past the last seat.
 fn Game.first_to_act(self, start: Size) -> Player? {
-  claim if result is some(player) {
-    has_move(self, player)
-  } else {
-    every player in 0..@players { not has_move(self, player) }
-  }
+  claim result == first_in(self, start)
 
   for offset in 0..@players {
     player = (start + offset) % @players
@@ -296,6 +302,8 @@ fn Game.first_to_act(self, start: Size) -> Player? {
 
 // A player with nothing to sell is skipped, but gets a turn if a sale uncovers one of their blocks.
 fn Game.can_act(self, player: Player) -> Bool {
+  claim result == has_move(self, player)
+
   @workers[player] > 0 and match @phase {
     :winter(_) => true
     :summer(_) => @buyers > 0 and not @pit.uncovered(player).is_empty()

@@ -138,24 +138,99 @@ spec fn in_ponds(ponds: [Pond]) -> Int {
 spec fn in_pit(stacks: [Stack]) -> Int { stacks.sum(stack => stack.blocks.size) }
 
 pub spec fn is_allowed(game: Game, player: Player, move: Move) -> Bool {
-  if game.phase is :over or player != game.turn { return false }
-  is_winter = game.phase is :winter(_)
+  refusal_of(game, player, move) is none
+}
+
+// Why a move is refused, or none if it's legal.
+pub spec fn refusal_of(game: Game, player: Player, move: Move) -> Refusal? {
+  if game.phase is :over { return :no_game }
+  if player != game.turn { return :not_your_turn }
+  if game.phase is :winter(_) and move is :sell(_) { return :not_summer }
+  if game.phase is :summer(_) and move is not (:sell(_) | :pass) { return :not_winter }
   match move {
-    :water(pond, depth) =>
-      is_winter and game.yard.ponds.get(pond) is some(:dry) and depth <= game.yard.left
-    :wall(pond) => is_winter and game.yard.walls.get(pond / 2) is some(height) and height < 2
-    :cut(pond, columns) => {
-      some(:ice(owner, depth)) = game.yard.ponds.get(pond) else return false
-      is_winter
-        and owner == player
-        and (columns.size == 1 or columns.size == depth)
-        and columns.all(column => column < game.pit.stacks.size)
+    :water(pond, depth) => {
+      contents = game.yard.ponds.get(pond) else return :no_such_pond
+      if contents is not :dry { return :pond_in_use }
+      if depth > game.yard.left { :not_enough_water } else { none }
     }
-    :straw(column) => is_winter and game.pit.stacks.get(column) is some(stack) and stack.straw < 3
-    :sell(column) =>
-      not is_winter and game.pit.stacks.get(column) is some(stack) and pit.is_on_top(stack, player)
-    :pass => true
+    :wall(pond) => {
+      height = game.yard.walls.get(pond / 2) else return :no_such_pond
+      if height == 2 { :wall_finished } else { none }
+    }
+    :cut(pond, columns) => {
+      contents = game.yard.ponds.get(pond) else return :no_such_pond
+      :ice(owner, depth) = contents else return :no_ice
+      if owner != player { return :not_your_ice }
+      if columns.size != 1 and columns.size != depth { return :wrong_column_count }
+      if columns.any(column => column >= game.pit.stacks.size) { :no_such_column } else { none }
+    }
+    :straw(column) => {
+      stack = game.pit.stacks.get(column) else return :no_such_column
+      if stack.straw == 3 { :straw_full } else { none }
+    }
+    :sell(column) => {
+      stack = game.pit.stacks.get(column) else return :no_such_column
+      if pit.is_on_top(stack, player) { return none }
+      if stack.blocks.any(block => block.owner == player) { :block_covered } else { :no_block }
+    }
+    :pass => none
   }
+}
+
+// The turn goes to the next seat that can move, and the round ends just when none can. Each round
+// is opened by the next seat, with three workers each.
+pub spec fn turn_follows(before: Game, after: Game, player: Player, move: Move) -> Bool {
+  if player >= before.players { return false }
+  left = if move is :pass { 0 } else { before.workers[player] - 1 }
+  workers = workers_of(before).with_item_at(player, left)
+  buyers = before.buyers - if move is :sell(_) { 1 } else { 0 }
+  next = first_to_move(before.phase, workers, buyers, stacks_after_sale(before, move), player + 1)
+  turn_passes(before, after, workers, buyers, next)
+}
+
+spec fn turn_passes(before: Game, after: Game, workers: [Int], buyers: Int, next: Int?) -> Bool {
+  if next is some(seat) {
+    return after.phase == before.phase
+      and after.turn == seat
+      and workers_of(after) == workers
+      and after.buyers == buyers
+  }
+
+  after.phase != before.phase
+    and after.workers.all(each => each == 3)
+    and after.buyers
+      == (if after.phase is :summer(market) {
+        market.buyers_per_player * after.players
+      } else {
+        buyers
+      })
+    and after.turn == (first_in(after, round_of(after)) else before.turn)
+}
+
+spec fn workers_of(game: Game) -> [Int] { game.workers.map(each => Int(each)) }
+
+spec fn first_in(game: Game, start: Int) -> Int? {
+  first_to_move(game.phase, workers_of(game), game.buyers, game.pit.stacks, start)
+}
+
+spec fn first_to_move(
+  phase: Phase,
+  workers: [Int],
+  buyers: Int,
+  stacks: [Stack],
+  start: Int,
+) -> Int? {
+  if workers.is_empty() { return none }
+  seats = [start, start + 1, start + 2, start + 3].map(seat => seat % workers.size)
+  seats.first_where(seat => can_move(phase, workers, buyers, stacks, seat))
+}
+
+spec fn can_move(phase: Phase, workers: [Int], buyers: Int, stacks: [Stack], seat: Int) -> Bool {
+  has_sale =
+    buyers > 0 and stacks.any(stack => stack.blocks.last() is some(top) and top.owner == seat)
+  workers.get(seat) is some(left)
+    and left > 0
+    and (phase is :winter(_) or (phase is :summer(_) and has_sale))
 }
 
 // What holds between moves, though not partway through one.
@@ -166,11 +241,8 @@ pub spec fn is_playable(game: Game) -> Bool {
 // No game lasts longer than this, since a round has at most 12 workers.
 pub spec fn moves_left(game: Game) -> Int { 13 * (11 - round_of(game)) + game.workers.sum() }
 
-spec fn has_move(game: Game, player: Player) -> Bool {
-  has_sale = game.buyers > 0 and game.pit.stacks.any(stack => pit.is_on_top(stack, player))
-  game.workers.get(player) is some(workers)
-    and workers > 0
-    and (game.phase is :winter(_) or (game.phase is :summer(_) and has_sale))
+spec fn has_move(game: Game, player: Int) -> Bool {
+  can_move(game.phase, workers_of(game), game.buyers, game.pit.stacks, player)
 }
 
 // No worker earns more than 30 kg at 9 coins. This is only here to show that coins can't overflow.
