@@ -146,6 +146,9 @@ pub fn Game.play(edit self, player: Player, move: Move) -> List<Event> {
 
   claim if succeeds { turn_follows(old self, self, player, move) }
 
+  // Players are told just what happened.
+  claim if succeeds { result == events_of(old self, self, player, move) }
+
   // The rounds, the channel, the ponds, the walls and the pit change just as rulebook.stet says.
   claim if succeeds { follows_rules(old self, self, player, move) }
 
@@ -177,6 +180,7 @@ fn Game.work(edit self, player: Player, move: Move) -> Event {
   proved require @phase is :winter(_) and player == @turn
   claim @phase == old @phase
   claim if succeeds { follows_rules(old self, self, player, move) }
+  claim if succeeds { result == move_event(old self, player, move) }
 
   match move {
     :water(pond, depth) => {
@@ -202,6 +206,7 @@ fn Game.trade(edit self, player: Player, move: Move, market: Market) -> Event {
   claim never panics
   claim @phase == old @phase
   claim if succeeds { follows_rules(old self, self, player, move) }
+  claim if succeeds { result == move_event(old self, player, move) }
 
   match move {
     :sell(column) => {
@@ -261,6 +266,7 @@ fn Game.hand_on_turn(edit self, edit events: List<Event>) {
   proved require @phase is not :over
   claim never panics
   claim follows_rules(old self, self, @turn, :pass)
+  claim events == old events + round_events(old self, old @yard.ponds, old @pit.stacks, self)
   claim turn_passes(
     old self,
     self,
@@ -315,6 +321,7 @@ fn Game.end_round(edit self, edit events: List<Event>) {
   proved require @phase is not :over
   claim never panics
   claim @phase != old @phase and follows_rules(old self, self, @turn, :pass)
+  claim events == old events + round_events(old self, old @yard.ponds, old @pit.stacks, self)
   claim @phase is :over or any player in 0..@players { has_move(self, player) }
 
   match @phase {
@@ -343,18 +350,29 @@ fn Game.pass_night(edit self, edit events: List<Event>, day: DayNumber) {
   evening = @yard.ponds
   @yard.pass_night(tonight.sky, tonight.frost, supply_on(day + 1, @players, @year))
   @phase = :winter(day + 1)
-
-  var batches = List<Batch>()
-  for pond, contents in evening {
-    :water(owner, depth) = contents else continue
-    batches.push(Batch { pond, owner, depth, has_frozen: @yard.ponds[pond] is not :dry })
-  }
-
-  events.push(:night(tonight.frost, batches))
+  events.push(:night(tonight.frost, batches_of(evening, @yard.ponds)))
   events.push(:morning(day + 1, @yard.supplied, @forecast()))
 }
 
+fn batches_of(evening: [Pond], morning: [Pond]) -> List<Batch> {
+  proved require evening.size == morning.size
+  claim never panics
+  claim result == night_report(evening, morning)
+
+  var batches = List<Batch>()
+  for pond, contents in evening {
+    invariant batches == night_report(evening[..pond], morning)
+
+    :water(owner, depth) = contents else continue
+    batches.push(Batch { pond, owner, depth, has_frozen: morning[pond] is not :dry })
+  }
+
+  batches
+}
+
 fn Game.melt(edit self, edit events: List<Event>, heat: Heat) {
+  claim events == old events + [melt_event(heat, old @pit.stacks, @pit.stacks)]
+
   kg = @pit.total_kg()
   blocks = @pit.block_count()
   @pit.melt(heat)

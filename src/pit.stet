@@ -29,11 +29,19 @@ pub fn Pit.new(players: PlayerCount) -> Pit {
 
 pub fn Pit.block_count(self) -> Int { @stacks.sum(stack => stack.blocks.size) }
 
-pub fn Pit.total_kg(self) -> Int { @stacks.sum(stack => stack.total_kg()) }
+pub fn Pit.total_kg(self) -> Int {
+  claim result == kg_in(@stacks) and 0 <= result <= 270 << 48
+
+  @stacks.sum(stack => stack.total_kg())
+}
+
+pub spec fn kg_in(stacks: [Stack]) -> Int {
+  stacks.sum(stack => stack.blocks.sum(block => block.kg))
+}
 
 fn Stack.total_kg(self) -> Int {
   claim never panics
-  claim 0 <= result <= 30 << 48
+  claim result == @blocks.sum(block => block.kg) and 0 <= result <= 30 << 48
 
   @blocks.sum(block => Int(block.kg))
 }

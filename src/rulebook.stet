@@ -251,3 +251,67 @@ spec fn are_coins_bounded(game: Game) -> Bool {
     coins + 270 * game.workers[player] <= 270 * 3 * (round_of(game) + 1)
   }
 }
+
+pub spec fn events_of(before: Game, after: Game, player: Player, move: Move) -> [Event] {
+  ponds = range_list(0, before.yard.ponds.size).map(at => pond_after(before, at, player, move))
+  [move_event(before, player, move)]
+    + round_events(before, ponds, stacks_after_sale(before, move), after)
+}
+
+spec fn move_event(game: Game, player: Player, move: Move) -> Event {
+  match move {
+    :water(pond, depth) => :filled(player, pond, depth)
+    :wall(pond) => :raised(player, pond, (game.yard.walls.get(pond / 2) else 0) + 1)
+    :cut(pond, named) => {
+      if named is [only] and game.yard.ponds.get(pond) is some(:ice(_, depth)) {
+        :stacked(player, pond, range_list(0, depth).map(_ => only))
+      } else {
+        :stacked(player, pond, named)
+      }
+    }
+    :straw(column) => :packed(player, column)
+    :sell(column) => {
+      kg: Weight = game.pit.stacks.get(column)?.blocks.last()?.kg else 0
+      :sold(player, column, kg, if game.phase is :summer(market) { kg * market.price } else { 0 })
+    }
+    :pass => :passed(player)
+  }
+}
+
+// What's announced between rounds. `ponds` and `stacks` are as the round's last move left them.
+spec fn round_events(before: Game, ponds: [Pond], stacks: [Stack], after: Game) -> [Event] {
+  if after.phase == before.phase { return [] }
+  if before.phase is :winter(day) and after.phase is :winter(tomorrow) {
+    sky: Sky? = if tomorrow < 4 { before.year.days[tomorrow].sky } else { none }
+    return [
+      :night(before.year.days[day].frost, night_report(ponds, after.yard.ponds)),
+      :morning(tomorrow, after.yard.supplied, sky),
+    ]
+  }
+
+  opening: Event = if after.phase is :summer(market) {
+    :market_opened(market, after.buyers)
+  } else {
+    :ended
+  }
+
+  heat = heat_after(before) else return [opening]
+  [melt_event(heat, stacks, after.pit.stacks), opening]
+}
+
+spec fn melt_event(heat: Heat, before: [Stack], after: [Stack]) -> Event {
+  kg = Int.of(pit.kg_in(before) - pit.kg_in(after)) else 0
+  gone = Int.of(in_pit(before) - in_pit(after)) else 0
+  :melted(heat, kg, gone)
+}
+
+spec fn night_report(evening: [Pond], morning: [Pond]) -> [Batch] {
+  claim result.size <= evening.size
+
+  last = evening.last() else return []
+  at = evening.size - 1
+  earlier = night_report(evening[..at], morning)
+  :water(owner, depth) = last else return earlier
+  pond = Size.of(at) else return earlier
+  earlier + [Batch { pond, owner, depth, has_frozen: morning.get(at) is not some(:dry) }]
+}
