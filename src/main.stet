@@ -7,6 +7,7 @@ import net
 import tasks
 import server/listener
 import ./lobby { Shared }
+import ./secrecy  // Importing this has its proofs checked.
 import ./talk
 import ./timekeeper
 

@@ -315,3 +315,16 @@ spec fn night_report(evening: [Pond], morning: [Pond]) -> [Batch] {
   pond = Size.of(at) else return earlier
   earlier + [Batch { pond, owner, depth, has_frozen: morning.get(at) is not some(:dry) }]
 }
+
+pub spec fn differ_only_in_frost(one: Game, other: Game) -> Bool {
+  one == Game { ..other, year: one.year }
+    and one.year.heats == other.year.heats
+    and every day in 0..5 {
+      one.year.days[day].flow == other.year.days[day].flow
+        and one.year.days[day].sky == other.year.days[day].sky
+    }
+}
+
+pub spec fn frost_tonight(game: Game) -> Frost? {
+  if game.phase is :winter(day) and day < 4 { game.year.days[day].frost } else { none }
+}
