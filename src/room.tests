@@ -1,6 +1,6 @@
-import ./fixtures { steady_year }
+import ./fixtures { busy_move, steady_year }
 
-type Step = join | start | move | disconnect | resume | quit | look | stall
+type Step = join | start | move | pass | disconnect | resume | quit | look | stall
 
 const names: List<Name> = ["ann", "bob", "cy", "dara"]
 
@@ -25,20 +25,45 @@ fn Room.take_step(
     :disconnect if is_seated => @disconnect(edit mail, client, now)
     :quit if is_seated => @quit(edit mail, client, now)
     :look if is_seated => @mark_present(edit mail, client, now)
-    :move if is_seated => {
+    :move | :pass if is_seated => {
       @mark_present(edit mail, client, now)
-      @play(edit mail, client, :pass, now)
+      move: Move = if step is :move and @game is some(game) { busy_move(game) } else { :pass }
+      @play(edit mail, client, move, now)
     }
     else => {}
   }
 }
 
+// Starts a game for three, and has them make some moves.
+fn room_after(moves: Int, now: MonotonicTime) -> Room {
+  var room = Room.new(), mail = List<Message>()
+  for who in 0..3 { room.take_step(edit mail, who, :join, now) }
+  room.take_step(edit mail, 0, :start, now)
+  room.play_on(moves, now)
+  room
+}
+
+fn Room.play_on(edit self, moves: Int, now: MonotonicTime) {
+  var mail = List<Message>()
+  for _ in 0..moves { @take_step(edit mail, @game?.turn else return, :move, now) }
+}
+
+// The busy players' game lasts this many moves.
+const whole_game = 74
+
+type MoveCount = Int where 0 <= it < whole_game
+
+expect room_after(whole_game - 1, Clock.monotonic()).game?.phase == :summer(:late_july)
+expect room_after(whole_game, Clock.monotonic()).game is none
+
 test "however players come and go, a game only waits for one who is here, and not for ever" (
+  head_start: MoveCount,
   steps: List<(Player, Step)>,
 ) {
   var room = Room.new(), now = Clock.monotonic(), mail = List<Message>()
   opening: List<(Player, Step)> = [(0, :join), (1, :join), (2, :join), (0, :start)]
-  for (who, step) in opening + steps {
+  for at, (who, step) in opening + steps {
+    if at == opening.size { room.play_on(head_start, now) }
     if step is :stall { now += turn_time }
     mail.clear()
     room.take_step(edit mail, who, step, now) catch _ {}
@@ -53,4 +78,47 @@ test "however players come and go, a game only waits for one who is here, and no
 
     if room.seats.all(seat => seat.client is none) { expect room.should_close(now + 15m) }
   }
+}
+
+test "whenever two of three players leave, the third can finish the game" {
+  var now = Clock.monotonic(), mail = List<Message>()
+  var room = room_after(each(0..whole_game), now)
+  room.take_step(edit mail, 0, :quit, now)
+  room.take_step(edit mail, 1, :disconnect, now)
+
+  var stalls = 0
+  while room.game?.turn is some(turn) {
+    if turn == 2 {
+      room.take_step(edit mail, 2, :move, now)
+    } else {
+      stalls += 1
+      now += 3m
+      room.take_step(edit mail, turn, :stall, now)
+    }
+
+    expect stalls <= 1  // Only bob's clock has to run out, and only once.
+  }
+
+  expect heard_by(2, mail).contains("The game is over")
+}
+
+fn heard_by(who: Player, mail: [Message]) -> Text {
+  mail.filter(message => message.to == ClientId(who)).map(message => message.text).join("\n")
+}
+
+test "the steward sells for a player who leaves on their turn in summer, and they get the coins" {
+  var now = Clock.monotonic(), mail = List<Message>()
+  var room = room_after(each(0..whole_game - 3), now)
+  before = copy room.game else panic("a game is under way")
+  if before.phase is not :summer(_) { return }
+
+  leaver = before.turn
+  if each(true, false) {
+    room.take_step(edit mail, leaver, :quit, now)
+  } else {
+    room.take_step(edit mail, leaver, :stall, now + 3m)
+  }
+
+  expect heard_by((leaver + 1) % 3, mail).contains("\n{names[leaver]} sells ")
+  expect room.game is some(after) and after.coins[leaver] > before.coins[leaver]
 }
