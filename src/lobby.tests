@@ -32,3 +32,15 @@ test "a client that doesn't take its output is dropped, and its game goes on" {
   expect outbox.text.size < (64 << 10) + 100
   expect not lobby.take_outbox(other).is_last
 }
+
+test "each game has its own weather, so one game says nothing of the next one's frost" {
+  var lobby = Lobby {}, tx = Tx.for_test(), frosts = Set<Text>()
+  for number in 0..120 {
+    clients = lobby.start_game(edit tx, "t{number}")
+    for client in clients { lobby.request(edit tx, client, :play(:pass)) }
+    (_, night) = lobby.take_outbox(clients[0]).text.cut_text("the frost is a ")
+    frosts.add((night else panic("the night has fallen")).first_bytes(1))
+  }
+
+  expect frosts.keys().sorted() == ["1", "2", "3", "4", "5", "6"]
+}

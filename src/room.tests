@@ -1,4 +1,5 @@
 import ./fixtures { busy_move, steady_year }
+import ./weather { Frost }
 
 type Step = join | start | move | pass | disconnect | resume | quit | look | stall
 
@@ -121,4 +122,59 @@ test "the steward sells for a player who leaves on their turn in summer, and the
 
   expect heard_by((leaver + 1) % 3, mail).contains("\n{names[leaver]} sells ")
   expect room.game is some(after) and after.coins[leaver] > before.coins[leaver]
+}
+
+// Each of these is refused at some point of the game, or out of turn.
+const probes: List<Move> = [
+  :water(0, 4),
+  :water(5, 4),
+  :wall(0),
+  :cut(0, [0]),
+  :straw(0),
+  :sell(0),
+  :sell(9),
+]
+
+// Plays a game until a night falls, and returns all that was said before it. Before each move,
+// every player looks, and finds out what would come of other moves, leaving and coming back.
+fn said_before_night(night: Int, year: Year, now: MonotonicTime) -> List<Text> {
+  var room = Room.new(), mail = List<Message>(), said = List<Text>()
+  for who in 0..3 { room.take_step(edit mail, who, :join, now) }
+  room.start(edit mail, year, now)
+  while room.game is some(game) and game.phase is :winter(day) and day <= night {
+    for who in 0..3 {
+      room.look(edit mail, ClientId(who))
+      for move in probes {
+        var trial = copy room, replies = List<Message>()
+        trial.play(edit replies, ClientId(who), move, now) catch why { said.push(why.reason) }
+        if trial.game?.phase != :winter(night + 1) { mail.append(replies) }
+      }
+
+      var trial = copy room, replies = List<Message>()
+      for step in [Step.quit, :disconnect, :resume] {
+        trial.take_step(edit replies, who, step, now)
+      }
+
+      if trial.game?.phase != :winter(night + 1) { mail.append(replies) }
+    }
+
+    room.take_step(edit mail, game.turn, :move, now)
+  }
+
+  nightfall = mail.find_last_where(
+    message => message.to == ClientId(0) and message.text.contains("Night falls")
+  ) else panic("the night has fallen")
+  said + mail[..nightfall].map(message => "{Int(message.to)}: {message.text}")
+}
+
+test "until a night falls, nothing that a player is told depends on its frost or a later one" {
+  night = each(0..4)
+  frost: Frost = each(1, 4)
+  var other_year = steady_year(6)
+  for day in night..5 { other_year.days[day].frost = frost }
+
+  now = Clock.monotonic()
+  said = said_before_night(night, steady_year(6), now)
+  expect said.any(text => text.contains("Day {night + 1} of 5. Channel"))
+  expect said_before_night(night, other_year, now) == said
 }
