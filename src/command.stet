@@ -2,6 +2,7 @@
 import ./game { Move }
 import ./labels
 import ./refusal { Refusal }
+import ./seat_key { SeatKey }
 import ./yard { Depth }
 
 const max_name_size = 12
@@ -13,7 +14,7 @@ fn is_in_name(byte: u8) -> Bool { byte is 'a'..='z' | '0'..='9' }
 
 pub type Command =
   | join(room: Name, player: Name)
-  | resume(room: Name, key: Text)
+  | resume(room: Name, key: SeatKey)
   | at_table(Request)
   | help
   | rules
@@ -30,7 +31,7 @@ pub fn parse(line: [u8]) -> Command? {
     [] => none
     ["join", room, player] => :join(parse_name(room), parse_name(player))
     ["join", ..] => fail Refusal.bad_join
-    ["resume", room, key] => :resume(parse_name(room), key)
+    ["resume", room, key] => :resume(parse_name(room), SeatKey(key))
     ["resume", ..] => fail Refusal.bad_resume
     ["help"] => :help
     ["rules"] => :rules

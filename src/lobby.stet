@@ -7,6 +7,7 @@ import tasks
 import ./command { Name, Request }
 import ./refusal { Refusal }
 import ./room { ClientId, Message, Room }
+import ./seat_key { SeatKey }
 import ./weather { Year }
 
 const max_outbox_size = 64 << 10  // A client that falls further behind than this is disconnected.
@@ -57,11 +58,13 @@ pub fn Lobby.join(edit self, edit tx: Tx, client: ClientId, room_name: Name, pla
   if @clients.at(client).room is not none { fail Refusal.already_seated }
   if not @rooms.has(room_name) { @open_room(room_name) }
 
-  key = codec.hex(Random.bytes(16))
+  // This is the only place that has a new key's text, and only its owner may be told it.
+  key_text = codec.hex(Random.bytes(16))
+  key = SeatKey(key_text)
   @change_room(edit tx, room_name, (room, mail) => room.join(edit mail, client, player, key))
   @clients.at_to_edit(client).room = room_name
   @tell(edit tx, client, "Once two to four are seated, any of you can type: start")
-  @tell(edit tx, client, "If you're cut off during the game, type: resume {room_name} {key}")
+  @tell(edit tx, client, "If you're cut off during the game, type: resume {room_name} {key_text}")
 }
 
 // If the server is full, the room that has been deserted longest makes way. Otherwise one client
@@ -77,7 +80,7 @@ fn Lobby.open_room(edit self, room_name: Name) {
   @rooms.put(room_name, Room.new())
 }
 
-pub fn Lobby.resume(edit self, edit tx: Tx, client: ClientId, room_name: Name, key: Str) {
+pub fn Lobby.resume(edit self, edit tx: Tx, client: ClientId, room_name: Name, key: SeatKey) {
   if @clients.at(client).room is not none { fail Refusal.already_seated }
   if not @rooms.has(room_name) { fail Refusal.wrong_key }
 

@@ -1,3 +1,4 @@
+import codec
 import tasks
 
 // Starts a game for two, and returns its clients.
@@ -43,4 +44,70 @@ test "each game has its own weather, so one game says nothing of the next one's 
   }
 
   expect frosts.keys().sorted() == ["1", "2", "3", "4", "5", "6"]
+}
+
+// Rolls the same weather every time. The second key is made of `secret`, and the rest of 0s.
+shared type LoadedDice { secret: u8, keys_made: Int = 0 }
+
+LoadedDice is Random {
+  fn below(self, _n: Int) -> Int { 0 }
+
+  fn bytes(edit self, n: Int) -> List<u8> {
+    @keys_made += 1
+    List.filled(n, if @keys_made == 2 { @secret } else { 0 })
+  }
+}
+
+type Step = join | start | look | pass | stall | quit | reconnect | guess
+type Who = ann | bob | cy
+
+// Returns all that bob and cy are told. Ann has to join second, and her key is made of `byte`.
+fn heard_by_others(byte: u8, steps: [(Who, Step)]) -> List<Text> {
+  with Random = LoadedDice { secret: byte } {
+    var lobby = Lobby {}, tx = Tx.for_test(), heard = List<Text>()
+    var clients: List<ClientId> = [lobby.connect(), lobby.connect(), lobby.connect()]
+    for (who, step) in steps {
+      own_key = codec.hex(List.filled(16, if who is :ann { byte } else { 0 }))
+      edit client = clients[Int(who)]
+      _ = lobby.take_step(edit tx, edit client, who, step, SeatKey(own_key)) catch why {
+        if who is not :ann { heard.push(why.reason) }
+      }
+
+      for other in clients[1..] { heard.push(lobby.take_outbox(other).text) }
+    }
+
+    heard
+  }
+}
+
+fn Lobby.take_step(
+  edit self,
+  edit tx: Tx,
+  edit client: ClientId,
+  who: Who,
+  step: Step,
+  key: SeatKey,
+) {
+  match step {
+    :join => @join(edit tx, client, "yazd", Name(who.name))
+    :start => @request(edit tx, client, :start)
+    :look => @request(edit tx, client, :look)
+    :pass => @request(edit tx, client, :play(:pass))
+    :stall => {
+      _ = tasks.sleep(3m)
+      @enforce_time_limits(edit tx, "yazd")
+    }
+    :quit => @quit(edit tx, client)
+    :reconnect => {
+      @disconnect(edit tx, client)
+      client = @connect()
+      @resume(edit tx, client, "yazd", key)
+    }
+    :guess => @resume(edit tx, client, "yazd", SeatKey("1111"))
+  }
+}
+
+test "nothing that others are told depends on a player's key" (steps: List<(Who, Step)>) {
+  opening: List<(Who, Step)> = [(:bob, :join), (:ann, :join)]
+  expect heard_by_others(0x11, opening + steps) == heard_by_others(0xee, opening + steps)
 }

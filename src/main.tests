@@ -151,6 +151,33 @@ test "a player who is cut off gets their seat back with their key" with scenario
   })
 }
 
+test "no part of a seat's key is heard by anyone else, from joining to the end" with scenarios {
+  with_server(() => {
+    var heard = join("bob")
+    resume = join_for_resume_line("ann")
+    key = resume.words().last() else panic("the line ends with the key")
+    expect key.size == 32 and not heard.contains(key)
+
+    heard += send("bob", "look\nstart\nwall 1")
+    heard += join("cy") + send("thief", "resume yazd 0")
+    _ = send("ann", "wall 1\n{resume}\n{key}")
+    close("ann")
+    _ = send("again", resume)
+    heard += send("bob", "pass")
+    wait(4m)
+    _ = send("third", "{resume}\nquit")
+    heard += send("bob", "pass\n".repeat(5))
+
+    for news in [
+      "ann sits down", "disconnected", "connected again", "out of time", "is back", "game is over",
+    ] {
+      expect heard.contains(news)
+    }
+
+    for at in 0..=key.size - 8 { expect not heard.lower_ascii().contains(key[at..at + 8]) }
+  })
+}
+
 test "a wrong key gets no seat, and ends the connection" with scenarios {
   with_server(() => {
     resume = join_for_resume_line("ann")

@@ -1,6 +1,5 @@
 // One table of players. The code calls it a room, since `table` is a word of the language.
 // Nothing here does any input or output: what the players should be told goes into a list.
-import sha256
 import ./board
 import ./command { Name }
 import ./game { Game, Move, Phase }
@@ -8,6 +7,7 @@ import ./labels
 import ./narration
 import ./players { Player, PlayerCount, max_players }
 import ./refusal { Refusal }
+import ./seat_key { SeatKey }
 import ./weather { Year }
 
 pub const turn_time = 3m
@@ -20,7 +20,7 @@ pub data Message { to: ClientId, text: Text }
 
 // A seat has no client if its player was disconnected during the game. The key gets it back.
 // A player is away after they quit or run out of time, and the steward then moves for them.
-type Seat { name: Name, key: Text, client: ClientId?, is_away: Bool = false }
+type Seat { name: Name, key: SeatKey, client: ClientId?, is_away: Bool = false }
 
 // During a game, a seat's position is its player's number.
 pub type Room {
@@ -81,7 +81,7 @@ pub fn Room.should_close(self, now: MonotonicTime) -> Bool {
   @seats.is_empty() or (@deserted_since is some(since) and now - since >= deserted_time)
 }
 
-pub fn Room.join(edit self, edit mail: List<Message>, client: ClientId, name: Name, key: Str) {
+pub fn Room.join(edit self, edit mail: List<Message>, client: ClientId, name: Name, key: SeatKey) {
   if @game is not none { fail Refusal.game_under_way }
   if @seats.size >= max_players { fail Refusal.table_full }
   if @seats.any(seat => labels.of_owner(seat.name) == labels.of_owner(name)) {
@@ -94,9 +94,21 @@ pub fn Room.join(edit self, edit mail: List<Message>, client: ClientId, name: Na
 
 // Moves the seat that has this key to a new connection. Returns the old one if it's still open,
 // which it is when a network has dropped it without a word.
-pub fn Room.resume(edit self, edit mail: List<Message>, client: ClientId, key: Str) -> ClientId? {
-  player =
-    @seats.find_where(seat => sha256.constant_time_eq(seat.key, key)) else fail Refusal.wrong_key
+pub fn Room.resume(
+  edit self,
+  edit mail: List<Message>,
+  client: ClientId,
+  key: SeatKey,
+) -> ClientId? {
+  // A key gets its own seat and no other, and a wrong one changes nothing.
+  claim succeeds == (old @seats).any(seat => seat.key == key)
+  claim every player, seat in @seats {
+    seat == (old @seats)[player] or (seat.key == key and seat.client == client)
+  }
+
+  claim if fails { self == old self and mail == old mail }
+
+  player = @seats.find_where(seat => seat.key.matches(key)) else fail Refusal.wrong_key
   previous = replace(edit @seats[player].client, client)
   @deserted_since = none
   @tell_all(edit mail, "{@seats[player].name} is connected again.")

@@ -16,9 +16,9 @@ fn Room.take_step(
   client = ClientId(who)
   is_seated = @seats.any(seat => seat.client == client)
   match step {
-    :join if not is_seated => @join(edit mail, client, names[who], names[who])
+    :join if not is_seated => @join(edit mail, client, names[who], SeatKey(names[who]))
     :resume if not is_seated => {
-      _ = @resume(edit mail, client, names[who])
+      _ = @resume(edit mail, client, SeatKey(names[who]))
       @mark_present(edit mail, client, now)
     }
     :stall => @enforce_deadline(edit mail, now)
