@@ -1,5 +1,6 @@
 import ./fixtures { steady_year }
 import ./game { Move }
+import ./weather { Day }
 
 const names: List<Name> = ["ann", "bo"]
 
@@ -51,6 +52,30 @@ test "the summer board" {
     Workers: ann 2, bo 3
     Coins: ann 63, bo 0
     """
+}
+
+test "the board shows each day's own supply and sky, and each market's own heat" {
+  var year = steady_year(6)
+  year.days[2] = Day { flow: 5, sky: :cloudy, frost: 6 }
+  year.heats = [1, 2, 1, 3, 2]
+  var game = Game.new(2, year), headings = List<Text>()
+  for move in opening { _ = game.play(game.turn, move) }
+  while game.phase is not :over {
+    headings.push_unique(draw(game, names).lines()[0])
+    _ = game.play(game.turn, :pass)
+  }
+
+  expect headings == [
+    "Day 2 of 5. Channel: 4 of 8 measures left. Tonight: clear.",
+    "Day 3 of 5. Channel: 10 of 10 measures left. Tonight: cloudy.",
+    "Day 4 of 5. Channel: 8 of 8 measures left. Tonight: clear.",
+    "Day 5 of 5. Ice that isn't cut today is lost.",
+    "Early May: 2 buyers at 2 a kg. Heat ahead: 1. Prices to come: 3, 4, 5, 7, 9.",
+    "Late May: 4 buyers at 3 a kg. Heat ahead: 2. Prices to come: 4, 5, 7, 9.",
+    "Early June: 4 buyers at 4 a kg. Heat ahead: 1. Prices to come: 5, 7, 9.",
+    "Late June: 4 buyers at 5 a kg. Heat ahead: 3. Prices to come: 7, 9.",
+    "Early July: 6 buyers at 7 a kg. Heat ahead: 2. Prices to come: 9.",
+  ]
 }
 
 test "the board gives nothing away about tonight's frost" {

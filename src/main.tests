@@ -236,6 +236,18 @@ test "a player who stalls loses the turn after three minutes, and can come back"
   })
 }
 
+test "a player who stops reading doesn't hold up the game" with scenarios {
+  with_server(() => {
+    start_game()
+    _ = write_bytes("ann", "rules\n".repeat(200), 0s)  // The replies are far more than 64 KB.
+    expect send("bob", "look").ends_with("Waiting for ann.\n")
+    wait(3m + 1s)  // The clock is looked at once a second.
+    heard = receive("bob")
+    expect heard.starts_with("ann is disconnected.\n") and heard.contains("Your turn, bob.")
+    expect send("bob", "pass\n".repeat(5)).contains("The game is over")
+  })
+}
+
 test "a game pauses when everyone is away, however long the break" with scenarios {
   with_server(() => {
     start_game()
