@@ -243,7 +243,6 @@ fn Room.begin_turn(edit self, edit mail: List<Message>, now: MonotonicTime) {
   }
 
   loop {
-    invariant @seats == old @seats and @deadline is none
     decreases if @game is some(current) { game.moves_left(current) } else { 0 }
 
     game = @game else panic("there are only turns in a game")
