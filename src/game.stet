@@ -68,7 +68,8 @@ pub type Game {
 
 pub fn Game.new(players: PlayerCount, year: Year) -> Game {
   claim result.players == players and result.year == year and result.phase == :winter(0)
-  claim result.yard.ponds.all(pond => pond is :dry)
+  claim result.turn == 0 and result.workers.all(workers => workers == 3) and result.buyers == 0
+  claim result.yard.ponds.all(pond => pond is :dry) and result.yard.walls.all(wall => wall == 0)
   claim result.pit.stacks.all(stack => stack.blocks.is_empty() and stack.straw == 0)
   claim result.coins.all(coins => coins == 0)
   claim is_playable(result)
@@ -140,10 +141,9 @@ pub fn Game.play(edit self, player: Player, move: Move) -> List<Event> {
   claim if fails why { refusal_of(old self, player, move) == why }
   claim if fails { self == old self }
 
-  // Each move uses up a worker or ends the round, and leaves the turn with someone who can move.
+  // Each move brings the end nearer, and hands the turn to the next player who can move.
   claim if succeeds { is_playable(self) }
   claim if succeeds { moves_left(self) < moves_left(old self) }
-
   claim if succeeds { turn_follows(old self, self, player, move) }
 
   // Players are told just what happened.

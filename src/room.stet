@@ -151,6 +151,13 @@ pub fn Room.play(
     is_away(old self, mover) or (sits_at(old self, mover, client) and made == move)
   }
 
+  // A legal move is made, and the next player gets a full three minutes.
+  claim succeeds
+    == (old @game is some(current) and game.is_allowed(current, (old self).seat_of(client), move))
+  claim if succeeds {
+    Game.play called and (@deadline is none or @deadline == now + 3m)
+  }
+
   claim if fails { self == old self and mail == old mail }
 
   @make_move(edit mail, @seat_of(client), move)
@@ -184,11 +191,15 @@ pub fn Room.quit(edit self, edit mail: List<Message>, client: ClientId, now: Mon
     not is_away(self, player) or is_away(old self, player) or sits_at(old self, player, client)
   }
 
+  claim @game is none or is_away(self, (old self).seat_of(client))
+
   player = @seat_of(client)
   if @game is not none and not @seats[player].is_away { @mark_away(edit mail, player, now) }
 }
 
 fn Room.mark_away(edit self, edit mail: List<Message>, player: Player, now: MonotonicTime) {
+  claim @game is none or is_away(self, player)
+
   @seats[player].is_away = true
   @tell_all(edit mail, "The steward moves for {@seats[player].name} until they type: look")
   if @game?.turn == player { @begin_turn(edit mail, now) }

@@ -252,6 +252,7 @@ spec fn are_coins_bounded(game: Game) -> Bool {
   }
 }
 
+// What players are told of a move, and of the end of the round if it brings that about.
 pub spec fn events_of(before: Game, after: Game, player: Player, move: Move) -> [Event] {
   ponds = range_list(0, before.yard.ponds.size).map(at => pond_after(before, at, player, move))
   [move_event(before, player, move)]
@@ -316,6 +317,7 @@ spec fn night_report(evening: [Pond], morning: [Pond]) -> [Batch] {
   earlier + [Batch { pond, owner, depth, has_frozen: morning.get(at) is not some(:dry) }]
 }
 
+// This and frost_tonight are for secrecy.stet.
 pub spec fn differ_only_in_frost(one: Game, other: Game) -> Bool {
   one == Game { ..other, year: one.year }
     and one.year.heats == other.year.heats
