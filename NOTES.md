@@ -12,6 +12,7 @@
 4. Nobody moves for me while I'm playing, or out of turn, and a move that's refused costs me nothing.
 5. Nobody knows the night's frost before it falls.
 6. A player who leaves, stalls or stops reading can't hold up my game for good.
+7. Nobody else is told my seat's key.
 
 ## Other rules that a player would notice
 The game's own rules are what the `rules` command prints (src/help.stet). Besides those:
@@ -26,4 +27,4 @@ The game's own rules are what the `rules` command prints (src/help.stet). Beside
 - A player who is cut off during a game keeps their seat, and their clock runs as usual. One who types `quit` is replaced by the steward at once. Either can `resume` with the key that they got on joining, which closes any older connection to that seat.
 - If every player is away, the game pauses. If every player is disconnected, it's kept for 15 minutes.
 - The server holds 10,000 tables. When it's full, the one that has been deserted longest makes way.
-- A mistyped line is explained, and the connection stays open. It's closed after a wrong key, a line of over 256 bytes, 64 KB of unread output, or 30 silent minutes without a seat.
+- A mistyped line is explained, and the connection stays open. It's closed after a wrong key, a line of over 256 bytes, 64 KB of unread output, a minute in which output can't be sent to it, or 30 silent minutes without a seat.

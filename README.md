@@ -29,26 +29,56 @@ Each block shows its owner and its kilograms, and each `*` is a bale of straw. H
 Games are kept in memory, and end with the server. The connection isn't encrypted.
 
 ## What's proved
-- The water in the ponds and what's left in the channel always add up to that day's supply, so no
-  more can be drawn than was supplied. A dry pond can be filled whenever enough is left.
-- Overnight, a pond's water either drains or becomes as much ice, with the same owner.
-- When the pit melts, each block loses its exposed sides times a rate that depends only on the heat
-  and its column's straw. Owners play no part. An enclosed block loses nothing, and any other loses
-  something.
-- A sale is always of the seller's own block with nothing on top of it, and taking that block
-  disturbs no other. A move earns coins only if it's a sale, and then pays the seller the market's
-  price for the block's weight.
-- The game accepts a move only for the player whose turn it is, and a refused move changes nothing.
+These hold for every move of every game. The claims are on `Game` in src/game.stet, in the terms of
+src/rulebook.stet.
+- **Water.** A day's supply is the weather's, and comes once. The water in the ponds and what's left
+  in the channel always add up to it, so no more can be drawn than was supplied.
+- **Ice.** Overnight, a pond's water becomes as much ice or drains, by the formula in `rules`.
+  Cutting leaves the pond dry, and puts a 30 kg block for each measure where its owner said. No ice
+  comes from anywhere else.
+- **Melting.** The pit melts once after each market but the last, at that market's heat, and at no
+  other time. Each block loses its exposed sides times a rate that depends only on the heat and its
+  column's straw. Owners play no part. A column keeps its straw through sales and heat.
+- **Sales.** A sale is of the seller's own block with nothing on top of it. That block leaves the
+  pit, so it's sold only once. Only a sale earns coins, and it pays the seller the market's price
+  for the block's weight.
+- **Turns.** A move is accepted just when it's legal and its player has the turn, and a refused one
+  changes nothing. The turn goes to the next player who can move, and a round ends when nobody can.
+  The rules never panic, and a game ends after a limited number of moves.
+- **News.** The events that a move reports are what happened.
+- **The frost** (src/secrecy.stet). Two games that differ only in their frosts have the same board,
+  prompt, narration, refusals and events, until a night falls whose frost differs.
 
-## What's only tested
-- The rest of the rules, by examples and by whole games against a separate model: the size of the
-  supply, which ponds freeze, that cutting gives a block for each measure, that a sold block leaves
-  the game, when melting happens, and the order of turns.
-- Reading commands, drawing the board, and keeping tonight's frost off it.
-- Which connection plays which seat, resuming, the turn clock, the steward, and slow clients.
-  test/run.stet also plays fifty games at once against the built server.
+These hold for a table, in src/room.stet, given the right connection and the right time.
+- A move is made for a player only if their own connection sent it, or they're away. They're only
+  marked away if they quit or their time runs out.
+- Unless everyone is away, a game waits only for a player who isn't, with their clock running. A
+  move gives the next player three minutes, and looking or reconnecting adds nothing to that.
+- The steward's moves are never refused, and he always stops.
+- A key resumes only a seat that has that key, and a wrong one changes nothing.
+
+The compiler also refuses to print a seat's key once it's stored (src/seat_key.stet).
+
+## Where the proofs stop
+- They take the markets' prices and buyers from the table in src/market.stet, and the weather as it
+  was rolled. Those are only tested, as is who wins.
+- They end at the events and the game's state. That the words and the board say the same is only
+  tested. Code outside the rules isn't proved free of panics, and a claim about a table's state
+  covers the calls that return. A panic there is caught at run time, and its change is undone.
+- The frost's proof covers the functions that src/secrecy.stet names, and says nothing of timing. A
+  table's own messages are only tested, by playing two games whose frosts differ.
+- A new key is plain text in `Lobby.join`, which tells its owner. That nobody else hears it is only
+  tested, by comparing two lobbies whose keys differ, and by searching a session for any part of it.
+
+## What else is only tested
+- Whole games against a separate model, and that each game gets its own weather.
+- Reading commands, and passing each to the right table with the right connection.
+- That the clock is looked at, closing deserted tables, and slow clients. Players leave at every
+  move of a whole game, and come and go at random.
+- test/run.stet plays fifty games at once against the built server.
 
 ## The code
 In src/, `weather`, `yard`, `pit`, `market` and `game` are the rules, and do no input or output.
 `command`, `board`, `narration` and `help` are the text. `room` is one table of players, `lobby`
 holds all of them, `talk` serves a connection, and `timekeeper` enforces the time limits.
+`seat_key` guards the keys. `rulebook` and `secrecy` are only for the proofs.
