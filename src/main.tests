@@ -219,6 +219,29 @@ test "a game that everyone has left is kept for a quarter of an hour" with scena
   })
 }
 
+test "a game that everyone has left isn't played out while they're gone" with scenarios {
+  with_server(() => {
+    resume = join_for_resume_line("ann")
+    _ = join("bob")
+    _ = send("ann", "start")
+    for name in ["ann", "bob", "bob", "ann", "ann", "bob", "bob", "ann", "ann"] {
+      _ = send(name, "pass")
+    }
+
+    close("ann")
+    close("bob")  // He has the last move of the game.
+    wait(14m)
+    shown = send("again", resume)
+    expect shown.contains("Day 5 of 5.") and shown.ends_with("Waiting for bob.\n")
+
+    // Now that somebody is waiting for him, bob's clock runs again.
+    wait(170s)
+    expect receive("again") == ""
+    wait(10s)
+    expect receive("again").starts_with("bob has run out of time.\n")
+  })
+}
+
 test "a player who stalls loses the turn after three minutes, and can come back" with scenarios {
   with_server(() => {
     start_game()
