@@ -48,6 +48,27 @@ pub type Room {
       every player in 0..@seats.size { not is_away(self, player) or is_away(old self, player) }
     }
   }
+  // A game that everyone is cut off from stays as they left it, and the wait for them is timed from
+  // when the last one went.
+  claim every pub method {
+    if is_deserted(old self) {
+      @game == old @game
+        and (every player in 0..@seats.size { is_away(self, player) == is_away(old self, player) })
+        and (not is_deserted(self) or @deserted_since == old @deserted_since)
+    }
+  }
+  claim every pub method {
+    if knows_if_deserted(old self) { knows_if_deserted(self) }
+  }
+
+spec fn is_deserted(room: Room) -> Bool {
+  room.game is not none and room.seats.all(seat => seat.client is none)
+}
+
+spec fn knows_if_deserted(room: Room) -> Bool {
+  (room.deserted_since is not none) == is_deserted(room)
+    and (room.game is not none or room.seats.all(seat => seat.client is not none))
+}
 
 spec fn is_away(room: Room, player: Int) -> Bool {
   room.seats.get(player) is some(seat) and seat.is_away
@@ -71,13 +92,19 @@ spec fn waits_fairly(room: Room) -> Bool {
 }
 
 pub fn Room.new() -> Room {
-  claim waits_fairly(result)
+  claim waits_fairly(result) and knows_if_deserted(result)
 
   Room {}
 }
 
 // A room closes when it has no seats, or when everyone has been disconnected for a while.
 pub fn Room.should_close(self, now: MonotonicTime) -> Bool {
+  claim if knows_if_deserted(self) {
+    if result { @seats.all(seat => seat.client is none) }
+  }
+
+  claim if is_deserted(self) and @deserted_since is some(since) { result == (now - since >= 15m) }
+
   @seats.is_empty() or (@deserted_since is some(since) and now - since >= deserted_time)
 }
 
@@ -117,6 +144,8 @@ pub fn Room.resume(
 }
 
 pub fn Room.disconnect(edit self, edit mail: List<Message>, client: ClientId, now: MonotonicTime) {
+  claim if is_deserted(self) { @deserted_since == now }
+
   player = @seat_of(client)
   if @game is none {
     seat = @seats.remove(player)
