@@ -84,7 +84,9 @@ pub fn Lobby.resume(edit self, edit tx: Tx, client: ClientId, room_name: Name, k
   if @clients.at(client).room is not none { fail Refusal.already_seated }
   if not @rooms.has(room_name) { fail Refusal.wrong_key }
 
-  previous = @change_room(edit tx, room_name, (room, mail) => room.resume(edit mail, client, key))
+  now = Clock.monotonic()
+  previous =
+    @change_room(edit tx, room_name, (room, mail) => room.resume(edit mail, client, key, now))
   @clients.at_to_edit(client).room = room_name
   if previous is some(replaced) {
     @clients.at_to_edit(replaced).room = none

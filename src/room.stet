@@ -31,7 +31,7 @@ pub type Room {
   pub readonly deserted_since: MonotonicTime? = none,
 }
   claim if @game is some(current) { game.is_playable(current) and current.players == @seats.size }
-  // A game only waits for a player who's here, and only with their clock running.
+  // A game only waits for a player who isn't away. While anyone is connected, their clock runs.
   claim every pub method {
     if waits_fairly(old self) { waits_fairly(self) }
   }
@@ -88,7 +88,9 @@ spec fn is_late(room: Room, player: Int, now: MonotonicTime) -> Bool {
 spec fn waits_fairly(room: Room) -> Bool {
   current = room.game else return room.deadline is none and room.seats.all(seat => not seat.is_away)
   if room.seats.all(seat => seat.is_away) { return room.deadline is none }
-  current.phase is not :over and not is_away(room, current.turn) and room.deadline is not none
+  current.phase is not :over
+    and not is_away(room, current.turn)
+    and (room.deadline is not none or is_deserted(room))
 }
 
 pub fn Room.new() -> Room {
@@ -126,6 +128,7 @@ pub fn Room.resume(
   edit mail: List<Message>,
   client: ClientId,
   key: SeatKey,
+  now: MonotonicTime,
 ) -> ClientId? {
   // A key gets its own seat and no other, and a wrong one changes nothing.
   claim succeeds == (old @seats).any(seat => seat.key == key)
@@ -138,6 +141,10 @@ pub fn Room.resume(
   player = @seats.find_where(seat => seat.key.matches(key)) else fail Refusal.wrong_key
   previous = replace(edit @seats[player].client, client)
   @deserted_since = none
+  if @game is not none and @deadline is none and not @is_everyone_away() {
+    @deadline = now + turn_time  // The turn ran out while nobody was connected.
+  }
+
   @tell_all(edit mail, "{@seats[player].name} is connected again.")
   @look(edit mail, client)
   previous
@@ -153,7 +160,7 @@ pub fn Room.disconnect(edit self, edit mail: List<Message>, client: ClientId, no
   } else {
     @seats[player].client = none
     @tell_all(edit mail, "{@seats[player].name} is disconnected.")
-    if @seats.all(seat => seat.client is none) { @deserted_since = now }
+    if @is_everyone_disconnected() { @deserted_since = now }
   }
 }
 
@@ -202,10 +209,19 @@ pub fn Room.enforce_deadline(edit self, edit mail: List<Message>, now: Monotonic
   }
 
   claim every player in 0..@seats.size {
-    if is_late(old self, player, now) { is_away(self, player) or @game is none }
+    if is_late(old self, player, now) and not is_deserted(old self) {
+      is_away(self, player) or @game is none
+    }
   }
 
   if not @is_overdue(now) { return }
+
+  // Nobody is kept waiting, so the clock just stops until one of them is back.
+  if @is_everyone_disconnected() {
+    @deadline = none
+    return
+  }
+
   player = @game?.turn else panic("only a game has a deadline")
   @tell_all(edit mail, "{@seats[player].name} has run out of time.")
   @mark_away(edit mail, player, now)
@@ -248,6 +264,8 @@ pub fn Room.mark_present(
 }
 
 fn Room.is_everyone_away(self) -> Bool { @seats.all(seat => seat.is_away) }
+
+fn Room.is_everyone_disconnected(self) -> Bool { @seats.all(seat => seat.client is none) }
 
 fn Room.make_move(edit self, edit mail: List<Message>, player: Player, move: Move) {
   claim succeeds == (old @game is some(current) and game.is_allowed(current, player, move))

@@ -18,7 +18,7 @@ fn Room.take_step(
   match step {
     :join if not is_seated => @join(edit mail, client, names[who], SeatKey(names[who]))
     :resume if not is_seated => {
-      _ = @resume(edit mail, client, SeatKey(names[who]))
+      _ = @resume(edit mail, client, SeatKey(names[who]), now)
       @mark_present(edit mail, client, now)
     }
     :stall => @enforce_deadline(edit mail, now)
@@ -61,7 +61,7 @@ test "however players come and go, a game only waits for one who is here, and no
   head_start: MoveCount,
   steps: List<(Player, Step)>,
 ) {
-  var room = Room.new(), now = Clock.monotonic(), mail = List<Message>()
+  var room = Room.new(), now = Clock.monotonic(), mail = List<Message>(), has_clock_stopped = false
   opening: List<(Player, Step)> = [(0, :join), (1, :join), (2, :join), (0, :start)]
   for at, (who, step) in opening + steps {
     if at == opening.size { room.play_on(head_start, now) }
@@ -70,14 +70,16 @@ test "however players come and go, a game only waits for one who is here, and no
     room.take_step(edit mail, who, step, now) catch _ {}
     expect mail.all(message => room.seats.any(seat => seat.client == message.to))
 
+    is_deserted = room.seats.all(seat => seat.client is none)
+    has_clock_stopped = is_deserted and (has_clock_stopped or step is :stall)
     if room.game is some(game) and not room.seats.all(seat => seat.is_away) {
-      expect not room.seats[game.turn].is_away
-      expect room.is_overdue(now + turn_time) and not room.is_overdue(now)
+      expect not room.seats[game.turn].is_away and not room.is_overdue(now)
+      expect room.is_overdue(now + turn_time) == not has_clock_stopped
     } else {
       expect room.deadline is none
     }
 
-    if room.seats.all(seat => seat.client is none) { expect room.should_close(now + 15m) }
+    if is_deserted { expect room.should_close(now + 15m) }
   }
 }
 
