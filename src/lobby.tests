@@ -24,6 +24,15 @@ test "a full server gives up its longest deserted game, and never one that's bei
   expect lobby.start_game(edit tx, "fifth") fails :server_full
 }
 
+test "players who sit at tables and do nothing don't keep a newcomer from opening one" {
+  var lobby = Lobby { room_limit: 3 }, tx = Tx.for_test()
+  for number in 0..3 { lobby.join(edit tx, lobby.connect(), "t{number}", "idler") }
+
+  newcomer = lobby.connect()
+  lobby.join(edit tx, newcomer, "yazd", "ann")
+  expect lobby.take_outbox(newcomer).text.starts_with("ann sits down.")
+}
+
 test "a client that doesn't take its output is dropped, and its game goes on" {
   var lobby = Lobby {}, tx = Tx.for_test()
   [slow, other] = lobby.start_game(edit tx, "yazd") else panic("there are two")
