@@ -33,6 +33,38 @@ test "players who sit at tables and do nothing don't keep a newcomer from openin
   expect lobby.take_outbox(newcomer).text.starts_with("ann sits down.")
 }
 
+type Traffic = sit | play | leave(which: u8)
+
+test "anyone can open a table, and it only costs a game if too many are deserted" (
+  steps: List<Traffic>,
+) {
+  var lobby = Lobby { room_limit: 2 }, tx = Tx.for_test()
+  var occupied = List<(Name, List<ClientId>)>(), deserted = List<Name>()
+  for number, step in steps {
+    _ = tasks.sleep(1ms)
+    room_name = Name("t{number}")
+    if step is :sit | :play and deserted.size >= 2 { _ = deserted.remove(0) }
+    match step {
+      :sit => {
+        client = lobby.connect()
+        lobby.join(edit tx, client, room_name, "ann")
+        occupied.push((room_name, [client]))
+      }
+      :play => occupied.push((room_name, lobby.start_game(edit tx, room_name)))
+      :leave(which) => {
+        if occupied.is_empty() { continue }
+        (left, clients) = occupied.remove(which % occupied.size)
+        for client in clients { lobby.disconnect(edit tx, client) }
+        if clients.size > 1 { deserted.push(left) }
+      }
+    }
+
+    // Nothing else is kept, so memory only grows with the connections, which the listener limits.
+    expect lobby.rooms.keys().sorted() == (occupied.map(each => each.0) + deserted).sorted()
+    expect lobby.clients.size() == occupied.sum(each => each.1.size)
+  }
+}
+
 test "a client that doesn't take its output is dropped, and its game goes on" {
   var lobby = Lobby {}, tx = Tx.for_test()
   [slow, other] = lobby.start_game(edit tx, "yazd") else panic("there are two")
