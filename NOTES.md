@@ -27,5 +27,5 @@ The game's own rules are what the `rules` command prints (src/help.stet). Beside
 - A player who is cut off during a game keeps their seat, and their clock runs as usual. One who types `quit` is replaced by the steward at once. Either can `resume` with the key that they got on joining, which closes any older connection to that seat.
 - If every player is away, the game pauses.
 - If every player is disconnected, the game is kept as it is for 15 minutes. A turn that runs out meanwhile isn't lost: it gets three more minutes when anyone resumes.
-- The server holds 10,000 tables. When it's full, the one that has been deserted longest makes way.
+- Anyone who is connected can open a table. If 10,000 deserted games are being kept, that closes the one that has been deserted longest.
 - A mistyped line is explained, and the connection stays open. It's closed after a wrong key, a line of over 256 bytes, 64 KB of unread output, a minute in which output can't be sent to it, or 30 silent minutes without a seat.

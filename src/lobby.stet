@@ -11,7 +11,7 @@ import ./seat_key { SeatKey }
 import ./weather { Year }
 
 const max_outbox_size = 64 << 10  // A client that falls further behind than this is disconnected.
-const max_rooms = 10_000
+const max_deserted_rooms = 10_000
 const output_added = tasks.Notify.new()
 
 pub shared port Shared = SharedState<Lobby>
@@ -25,7 +25,7 @@ pub type Lobby {
   rooms: Table<Name, Room> = Table(),
   clients: Table<ClientId, Client> = Table(),
   connections_opened: Int = 0,
-  room_limit: Size = max_rooms,
+  deserted_limit: Size = max_deserted_rooms,
 }
 
 fn Lobby.visit_tables(edit self, edit visitor: Visitor) {
@@ -67,14 +67,18 @@ pub fn Lobby.join(edit self, edit tx: Tx, client: ClientId, room_name: Name, pla
   @tell(edit tx, client, "If you're cut off during the game, type: resume {room_name} {key_text}")
 }
 
-// If the server is full, the room that has been deserted longest makes way. Otherwise one client
-// could fill the server with games that it had walked away from.
+// A room that's in use has a connection, and the listener limits those and shares them out among
+// addresses. A deserted room has none, so if there are too many, the oldest makes way.
 fn Lobby.open_room(edit self, room_name: Name) {
-  if @rooms.size() >= @room_limit {
-    deserted = @rooms.keys_where((_, room) => room.deserted_since is not none)
-    oldest = deserted.min_by(name => @rooms.at(name).deserted_since else panic("it's deserted"))
-      else fail Refusal.server_full
-    @rooms.remove(oldest)
+  if @rooms.size() >= @deserted_limit {
+    var deserted = 0, oldest: (MonotonicTime, Name)? = none
+    @rooms.each((name, room) => {
+      since = room.deserted_since else return
+      deserted += 1
+      if oldest is not some((earliest, _)) or since < earliest { oldest = (since, name) }
+    })
+
+    if deserted >= @deserted_limit and oldest is some((_, name)) { @rooms.remove(name) }
   }
 
   @rooms.put(room_name, Room.new())

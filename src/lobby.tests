@@ -11,7 +11,7 @@ fn Lobby.start_game(edit self, edit tx: Tx, room_name: Name) -> ignorable List<C
 }
 
 test "a full server gives up its longest deserted game, and never one that's being played" {
-  var lobby = Lobby { room_limit: 3 }, tx = Tx.for_test()
+  var lobby = Lobby { deserted_limit: 2 }, tx = Tx.for_test()
   lobby.start_game(edit tx, "live")
   for room_name in [Name("first"), Name("second")] {
     for client in lobby.start_game(edit tx, room_name) { lobby.disconnect(edit tx, client) }
@@ -21,11 +21,11 @@ test "a full server gives up its longest deserted game, and never one that's bei
   lobby.start_game(edit tx, "third")
   expect lobby.rooms.keys().sorted() == ["live", "second", "third"]
   lobby.start_game(edit tx, "fourth")
-  expect lobby.start_game(edit tx, "fifth") fails :server_full
+  expect lobby.rooms.keys().sorted() == ["fourth", "live", "second", "third"]
 }
 
 test "players who sit at tables and do nothing don't keep a newcomer from opening one" {
-  var lobby = Lobby { room_limit: 3 }, tx = Tx.for_test()
+  var lobby = Lobby { deserted_limit: 3 }, tx = Tx.for_test()
   for number in 0..3 { lobby.join(edit tx, lobby.connect(), "t{number}", "idler") }
 
   newcomer = lobby.connect()
@@ -38,7 +38,7 @@ type Traffic = sit | play | leave(which: u8)
 test "anyone can open a table, and it only costs a game if too many are deserted" (
   steps: List<Traffic>,
 ) {
-  var lobby = Lobby { room_limit: 2 }, tx = Tx.for_test()
+  var lobby = Lobby { deserted_limit: 2 }, tx = Tx.for_test()
   var occupied = List<(Name, List<ClientId>)>(), deserted = List<Name>()
   for number, step in steps {
     _ = tasks.sleep(1ms)

@@ -33,5 +33,4 @@ pub table Refusal    | reason: Str {
   too_few_players    | "A game needs at least two players."
   bad_resume         | "Write it as: resume TABLE KEY"
   wrong_key          | "No seat at that table has that key."
-  server_full        | "The server has no room for another table."
 }
