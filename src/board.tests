@@ -84,3 +84,23 @@ test "the board gives nothing away about tonight's frost" {
   _ = bitter.play(0, :water(0, 3))
   expect draw(mild, names) == draw(bitter, names)
 }
+
+// Each player makes all the ice they can, keeps it in a column of their own, and sells it.
+fn thrifty_move(game: Game) -> Move {
+  if game.phase is :summer(_) { return game.steward_move() }
+  own = game.turn
+  if game.yard.ponds[own] is :ice(_, _) { return :cut(own, [own]) }
+  if game.yard.ponds[own] is :dry and game.yard.left >= 4 { return :water(own, 4) }
+  if game.pit.stacks[own].straw < 3 { :straw(own) } else { :pass }
+}
+
+test "the board fits 80 columns when four players with long names are all rich" {
+  long_names: List<Name> = ["annannannann", "bobbobbobbob", "cyruscyruscy", "daradaradara"]
+  var game = Game.new(4, steady_year(6))
+  while game.phase is not :over and game.coins.any(coins => coins < 1000) {
+    _ = game.play(game.turn, thrifty_move(game))
+  }
+
+  expect game.phase is not :over
+  expect draw(game, long_names).lines().filter(line => line.size > 80) == []
+}
