@@ -1,5 +1,7 @@
+import random
 import ./fixtures { steady_year }
 import ./game { Move }
+import ./players { PlayerCount }
 import ./weather { Day }
 
 const names: List<Name> = ["ann", "bo"]
@@ -85,6 +87,8 @@ test "the board gives nothing away about tonight's frost" {
   expect draw(mild, names) == draw(bitter, names)
 }
 
+const long_names: List<Name> = ["annannannann", "bobbobbobbob", "cyruscyruscy", "daradaradara"]
+
 // Each player makes all the ice they can, keeps it in a column of their own, and sells it.
 fn thrifty_move(game: Game) -> Move {
   if game.phase is :summer(_) { return game.steward_move() }
@@ -95,7 +99,6 @@ fn thrifty_move(game: Game) -> Move {
 }
 
 test "the board fits 80 columns when four players with long names are all rich" {
-  long_names: List<Name> = ["annannannann", "bobbobbobbob", "cyruscyruscy", "daradaradara"]
   var game = Game.new(4, steady_year(6))
   while game.phase is not :over and game.coins.any(coins => coins < 1000) {
     _ = game.play(game.turn, thrifty_move(game))
@@ -103,4 +106,16 @@ test "the board fits 80 columns when four players with long names are all rich" 
 
   expect game.phase is not :over
   expect draw(game, long_names).lines().filter(line => line.size > 80) == []
+}
+
+test "every board of a well played game fits 80 columns" (players: PlayerCount, seed: u32) {
+  var dice = random.new(seed)
+  var year = weather.roll_year(edit dice)
+  if each(true, false) { year.days = steady_year(6).days }
+
+  var game = Game.new(players, year)
+  while game.phase is not :over {
+    expect draw(game, long_names[..players]).lines().filter(line => line.size > 80) == []
+    _ = game.play(game.turn, thrifty_move(game))
+  }
 }

@@ -159,7 +159,7 @@ fn any_move(edit dice: random.Rng, players: Int) -> Move {
   }
 }
 
-const longest_names: List<Name> = ["annannannann", "bobbobbobbob", "c", "dd"]
+const longest_names: List<Name> = ["annannannann", "bobbobbobbob", "cyruscyruscy", "daradaradara"]
 
 test "a game agrees with the model, move by move" (players: PlayerCount, seed: u32) {
   var dice = random.new(seed)
