@@ -50,7 +50,9 @@ fn draw_summer(game: Game, names: [Name], market: Market) -> List<Text> {
 }
 
 fn by_player(names: [Name], amounts: [Size]) -> Text {
-  List.filled_by(names.size, player => "{names[player]} {amounts[player]}").join(", ")
+  List
+    .filled_by(names.size, player => "{labels.of_owner(names[player])} {amounts[player]}")
+    .join(", ")
 }
 
 // Each line has a wall, its two ponds, and the odds for each depth behind that wall.

@@ -18,5 +18,5 @@ pub fn parse_column(word: Str) -> Size? {
   if letter is 'a'..='z' { letter - 'a' } else { none }
 }
 
-// A block is marked with the start of its owner's name.
+// The board knows a player by the start of their name.
 pub fn of_owner(name: Str) -> Str { name.first_bytes(tag_size) }
