@@ -53,8 +53,8 @@ These hold for a table, in src/room.stet, given the right connection and the rig
 - A move is made for a player only if their own connection sent it, or they're away. They're only
   marked away if they quit or their time runs out.
 - Unless everyone is away, a game waits only for a player who isn't, and while anyone is connected
-  their clock runs. A move gives the next player three minutes, and looking or reconnecting adds
-  nothing to a running clock.
+  their clock runs. Every turn starts with three minutes, and nothing that anyone does adds to a
+  running clock.
 - A game that everyone is cut off from stays as they left it. It's due to close 15 minutes after the
   last one went, and no table is due to close while anyone is connected to it.
 - The steward's moves are never refused, and he always stops.

@@ -39,6 +39,12 @@ pub type Room {
   claim every pub method except [start, play, quit, enforce_deadline] {
     old @deadline is none or @deadline == old @deadline
   }
+  // Nor does anything else: a running clock is only set again once a move has been made.
+  claim every pub method {
+    if @game == old @game and old @deadline is not none {
+      @deadline is none or @deadline == old @deadline
+    }
+  }
   // Nobody moves for a player unless they're away, which takes quitting or running out of time.
   claim every pub method except [play, quit, enforce_deadline] {
     before Game.play(_, mover, _) { is_away(old self, mover) }
@@ -93,6 +99,13 @@ spec fn waits_fairly(room: Room) -> Bool {
     and (room.deadline is not none or is_deserted(room))
 }
 
+// Whenever a clock is started, it has three minutes on it.
+spec fn gives_a_full_turn(before: Room, after: Room, now: MonotonicTime) -> Bool {
+  after.deadline is none
+    or after.deadline == now + 3m
+    or (after.deadline == before.deadline and after.game == before.game)
+}
+
 pub fn Room.new() -> Room {
   claim waits_fairly(result) and knows_if_deserted(result)
 
@@ -137,6 +150,7 @@ pub fn Room.resume(
   }
 
   claim if fails { self == old self and mail == old mail }
+  claim gives_a_full_turn(old self, self, now)
 
   player = @seats.find_where(seat => seat.key.matches(key)) else fail Refusal.wrong_key
   previous = replace(edit @seats[player].client, client)
@@ -165,6 +179,8 @@ pub fn Room.disconnect(edit self, edit mail: List<Message>, client: ClientId, no
 }
 
 pub fn Room.start(edit self, edit mail: List<Message>, year: Year, now: MonotonicTime) {
+  claim gives_a_full_turn(old self, self, now)
+
   if @game is not none { fail Refusal.game_under_way }
   @game = Game.new(PlayerCount.of(@seats.size) else fail Refusal.too_few_players, year)
   @tell_all(edit mail, "\n== Winter begins. {@roll_call()}")
@@ -203,6 +219,7 @@ pub fn Room.play(
 pub fn Room.is_overdue(self, now: MonotonicTime) -> Bool { @deadline is some(due) and now >= due }
 
 pub fn Room.enforce_deadline(edit self, edit mail: List<Message>, now: MonotonicTime) {
+  claim gives_a_full_turn(old self, self, now)
   claim before Game.play(_, mover, _) { is_away(old self, mover) or is_late(old self, mover, now) }
   claim every player in 0..@seats.size {
     not is_away(self, player) or is_away(old self, player) or is_late(old self, player, now)
@@ -237,6 +254,7 @@ pub fn Room.quit(edit self, edit mail: List<Message>, client: ClientId, now: Mon
   }
 
   claim @game is none or is_away(self, (old self).seat_of(client))
+  claim gives_a_full_turn(old self, self, now)
 
   player = @seat_of(client)
   if @game is not none and not @seats[player].is_away { @mark_away(edit mail, player, now) }
@@ -257,6 +275,8 @@ pub fn Room.mark_present(
   client: ClientId,
   now: MonotonicTime,
 ) {
+  claim gives_a_full_turn(old self, self, now)
+
   player = @seat_of(client)
   if not replace(edit @seats[player].is_away, false) { return }
   @tell_all(edit mail, "{@seats[player].name} is back.")
@@ -294,6 +314,7 @@ fn Room.begin_turn(edit self, edit mail: List<Message>, now: MonotonicTime) {
   claim every player in 0..@seats.size { not is_away(self, player) or is_away(old self, player) }
   claim if old @game is not none { waits_fairly(self) }
   claim @deadline is none or @deadline == now + 3m
+  claim if @game is some(current) and @deadline is not none { not is_away(old self, current.turn) }
 
   @deadline = none
   if @is_everyone_away() {
