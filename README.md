@@ -58,7 +58,8 @@ These hold for a table, in src/room.stet, given the right connection and the rig
 - A game that everyone is cut off from stays as they left it. It's due to close 15 minutes after the
   last one went, and no table is due to close while anyone is connected to it.
 - The steward's moves are never refused, and he always stops.
-- A key resumes only a seat that has that key, and a wrong one changes nothing.
+- A game only changes by a move, and keeps the same players in the same seats.
+- A key resumes the seat that has that key and no other, and a wrong one changes nothing.
 
 The compiler also refuses to print a seat's key once it's stored (src/seat_key.stet).
 

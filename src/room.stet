@@ -54,6 +54,13 @@ pub type Room {
       every player in 0..@seats.size { not is_away(self, player) or is_away(old self, player) }
     }
   }
+  // A game only changes by a move, and nobody loses their place in it.
+  claim every pub method {
+    if waits_fairly(old self) and old @game is not none { @game == old @game or Game.play called }
+  }
+  claim every pub method {
+    if old @game is not none and @game is not none { has_same_players(old self, self) }
+  }
   // A game that everyone is cut off from stays as they left it, and the wait for them is timed from
   // when the last one went.
   claim every pub method {
@@ -66,6 +73,12 @@ pub type Room {
   claim every pub method {
     if knows_if_deserted(old self) { knows_if_deserted(self) }
   }
+
+spec fn has_same_players(before: Room, after: Room) -> Bool {
+  after.seats.size == before.seats.size and every player, seat in after.seats {
+    seat.name == before.seats[player].name and seat.key == before.seats[player].key
+  }
+}
 
 spec fn is_deserted(room: Room) -> Bool {
   room.game is not none and room.seats.all(seat => seat.client is none)
@@ -93,10 +106,9 @@ spec fn is_late(room: Room, player: Int, now: MonotonicTime) -> Bool {
 
 spec fn waits_fairly(room: Room) -> Bool {
   current = room.game else return room.deadline is none and room.seats.all(seat => not seat.is_away)
+  if current.phase is :over { return false }
   if room.seats.all(seat => seat.is_away) { return room.deadline is none }
-  current.phase is not :over
-    and not is_away(room, current.turn)
-    and (room.deadline is not none or is_deserted(room))
+  not is_away(room, current.turn) and (room.deadline is not none or is_deserted(room))
 }
 
 // Whenever a clock is started, it has three minutes on it.
@@ -124,6 +136,12 @@ pub fn Room.should_close(self, now: MonotonicTime) -> Bool {
 }
 
 pub fn Room.join(edit self, edit mail: List<Message>, client: ClientId, name: Name, key: SeatKey) {
+  claim if succeeds {
+    @seats == old @seats + [Seat { name, key, client }]
+  } else {
+    self == old self
+  }
+
   if @game is not none { fail Refusal.game_under_way }
   if @seats.size >= max_players { fail Refusal.table_full }
   if @seats.any(seat => labels.of_owner(seat.name) == labels.of_owner(name)) {
@@ -147,6 +165,10 @@ pub fn Room.resume(
   claim succeeds == (old @seats).any(seat => seat.key == key)
   claim every player, seat in @seats {
     seat == (old @seats)[player] or (seat.key == key and seat.client == client)
+  }
+
+  claim if succeeds {
+    @seats.any(seat => seat.key == key and seat.client == client)
   }
 
   claim if fails { self == old self and mail == old mail }
@@ -179,6 +201,7 @@ pub fn Room.disconnect(edit self, edit mail: List<Message>, client: ClientId, no
 }
 
 pub fn Room.start(edit self, edit mail: List<Message>, year: Year, now: MonotonicTime) {
+  claim succeeds == (old @game is none and 2 <= (old @seats).size <= 4)
   claim gives_a_full_turn(old self, self, now)
 
   if @game is not none { fail Refusal.game_under_way }
@@ -275,6 +298,7 @@ pub fn Room.mark_present(
   client: ClientId,
   now: MonotonicTime,
 ) {
+  claim not is_away(self, (old self).seat_of(client))
   claim gives_a_full_turn(old self, self, now)
 
   player = @seat_of(client)
@@ -317,15 +341,15 @@ fn Room.begin_turn(edit self, edit mail: List<Message>, now: MonotonicTime) {
   claim if @game is some(current) and @deadline is not none { not is_away(old self, current.turn) }
 
   @deadline = none
-  if @is_everyone_away() {
-    return @tell_all(edit mail, "Everyone is away, so the game is paused.")
-  }
-
   loop {
     decreases if @game is some(current) { game.moves_left(current) } else { 0 }
 
     game = @game else panic("there are only turns in a game")
     if game.phase is :over { return @clear_table(edit mail) }
+    if @is_everyone_away() {
+      return @tell_all(edit mail, "Everyone is away, so the game is paused.")
+    }
+
     if not @seats[game.turn].is_away { break }
     @make_move(edit mail, game.turn, game.steward_move()) catch why {
       panic("the steward's move was refused: {why.name}")
