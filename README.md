@@ -44,7 +44,8 @@ src/rulebook.stet.
   for the block's weight.
 - **Turns.** A move is accepted just when it's legal and its player has the turn, and a refused one
   changes nothing. The turn goes to the next player who can move, and a round ends when nobody can.
-  The rules never panic, and a game ends after a limited number of moves.
+  No move panics, and a game ends after a limited number of moves.
+- **Winning.** The winners are just the players who have the most coins.
 - **News.** The events that a move reports are what happened.
 - **The frost** (src/secrecy.stet). Two games that differ only in their frosts have the same board,
   prompt, narration, refusals and events, until a night falls whose frost differs.
@@ -65,7 +66,7 @@ The compiler also refuses to print a seat's key once it's stored (src/seat_key.s
 
 ## Where the proofs stop
 - They take the markets' prices and buyers from the table in src/market.stet, and the weather as it
-  was rolled. Those are only tested, as is who wins.
+  was rolled. Those are only tested.
 - They end at the events and the game's state. That the words and the board say the same is only
   tested. Code outside the rules isn't proved free of panics, and a claim about a table's state
   covers the calls that return. A panic there is caught at run time, and its change is undone.

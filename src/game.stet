@@ -109,6 +109,10 @@ pub fn Game.heat_ahead(self) -> Heat? {
 
 // Returns the players who have the most coins. A tie is shared.
 pub fn Game.leaders(self) -> List<Player> {
+  claim never panics
+  claim every player, coins in @coins { result.has(player) == (coins == @coins.max()) }
+  claim every player in result { player < @players }
+
   var leaders = List<Player>()
   for player, coins in @coins {
     if @coins.all(other => other <= coins) { leaders.push(player) }

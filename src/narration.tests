@@ -1,5 +1,6 @@
 // The events are proved to be true, so these check that the words say what the events do.
 import ./fixtures { steady_year }
+import ./yard { Depth }
 
 fn told(event: Event) -> Text { describe(event, Game.new(2, steady_year(6)), ["ann", "bo"]) }
 
@@ -32,4 +33,31 @@ test "the heat and the markets are told as they were" {
     == "\n== Two weeks pass at heat 3. The pit loses 45 kg, and 1 block is gone."
   expect told(:market_opened(:early_july, 6))
     == "\n== Early July. 6 buyers come to the dome, and offer 7 a kg."
+}
+
+// Plays a game in which each player makes this many blocks, and sells them as soon as they can.
+fn ending_with(blocks: [Depth]) -> Text {
+  var game = Game.new(4, steady_year(6))
+  for player, depth in blocks { _ = game.play(player, :water(player, depth)) }
+  while game.phase is not :over {
+    own = game.turn
+    has_ice = game.phase is :winter(_) and game.yard.ponds[own] is :ice(_, _)
+    _ = game.play(own, if has_ice { :cut(own, [2 * own]) } else { game.steward_move() })
+  }
+
+  describe(:ended, game, ["ann", "bo", "cy", "dara"])
+}
+
+test "the ending ranks the players by their coins, and names just those who have the most" {
+  // Each sells 30 kg at 2. In late May, at 3, a top block is down to 15 kg and a lower one to 20.
+  expect ending_with([1, 2, 1, 3]) == """
+
+    == The game is over, with 0 blocks unsold.
+      dara: 165 coins
+      bo: 105 coins
+      ann: 60 coins
+      cy: 60 coins
+    dara wins.
+    """
+  expect ending_with([1, 2, 2, 1]).ends_with("\nbo and cy share the win.")
 }
