@@ -80,6 +80,13 @@ test "the board shows each day's own supply and sky, and each market's own heat"
   ]
 }
 
+test "the board shows the odds under tonight's sky" {
+  (sky, odds) = each((Sky.cloudy, "5 3 1 0"), (Sky.hazy, "6 4 2 0"), (Sky.clear, "6 5 3 1"))
+  var year = steady_year(6)
+  year.days[0].sky = sky
+  expect draw(Game.new(2, year), names).lines()[2].ends_with(odds)
+}
+
 test "the board gives nothing away about tonight's frost" {
   var mild = Game.new(2, steady_year(1)), bitter = Game.new(2, steady_year(6))
   _ = mild.play(0, :water(0, 3))

@@ -53,4 +53,7 @@ test "every kind of day comes up, and July is hotter than May" {
   days = years.flat_map(year => copy year.days[..])
   expect Set.of(days.map(day => (day.flow, day.sky, day.frost))).size == 3 * 3 * 6
   expect years.all(year => year.heats[0] < year.heats[4])
+
+  heats = List.filled_by(5, spell => Set.of(years.map(year => year.heats[spell])).keys().sorted())
+  expect heats == [[1], [1, 2], [1, 2], [2, 3], [2, 3]]
 }

@@ -100,6 +100,9 @@ pub fn freezes(depth: Depth, shade: Height, sky: Sky, frost: Frost) -> Bool {
 
 // Returns how many sides of the die would freeze a pond.
 pub fn freezing_odds(depth: Depth, shade: Height, sky: Sky) -> Int {
+  claim result
+    == [1, 2, 3, 4, 5, 6].count(frost => overnight(:water(0, depth), shade, sky, frost) is not :dry)
+
   var sides = 0
   for frost in 1..=die_sides {
     if freezes(depth, shade, sky, frost) { sides += 1 }
