@@ -63,6 +63,20 @@ test "a line that's too long ends the connection" with scenarios {
   })
 }
 
+test "half an hour of silence ends a connection, unless it has a seat" with scenarios {
+  with_server(() => {
+    _ = join("ann")
+    _ = send("reader", "rules")
+    wait(29m)
+    expect receive("reader") == ""
+    wait(2m)
+    reply = write_bytes("reader", "", 1s)
+    expect reply.bytes() == "You were silent for too long.\n"
+    expect reply.is_closed()
+    expect send("ann", "look") == "At the table: ann.\n"
+  })
+}
+
 test "of six players who join at once, four get a seat" with scenarios {
   with_server(() => {
     replies = simulate(only: [], () => tasks.map_index(6, i => join("p{i}")))
