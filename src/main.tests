@@ -306,6 +306,17 @@ test "the others can finish a game that a player has quit" with scenarios {
   })
 }
 
+test "a player who quits just as the game starts isn't waited for" with scenarios {
+  with_server(() => {
+    players = ["ann", "bob"]
+    lines = ["quit", "start"]
+    for name in players { _ = join(name) }
+    replies = simulate(only: [], () => tasks.map_index(2, i => send(players[i], lines[i])))
+    heard = replies[1] + receive("bob")
+    expect heard.contains("A game needs at least two players.") or heard.contains("Your turn, bob.")
+  })
+}
+
 test "a shutdown tells the players, and doesn't wait for them" with scenarios {
   with_server(() => {
     _ = join("ann")
