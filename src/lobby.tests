@@ -152,3 +152,18 @@ test "nothing that others are told depends on a player's key" (steps: List<(Who,
   opening: List<(Who, Step)> = [(:bob, :join), (:ann, :join)]
   expect heard_by_others(0x11, opening + steps) == heard_by_others(0xee, opening + steps)
 }
+
+test "once a player has quit, no game waits for them, however slowly their connection closes" (
+  steps: List<(Who, Step)>,
+) {
+  var lobby = Lobby {}, tx = Tx.for_test(), gone = List<Who>()
+  var clients: List<ClientId> = [lobby.connect(), lobby.connect(), lobby.connect()]
+  for (who, step) in Who.all.map(who => (who, Step.join)) + steps {
+    if gone.has(who) { continue }
+    lobby.take_step(edit tx, edit clients[Int(who)], who, step, SeatKey("lost")) catch _ {}
+    if step is :quit { gone.push(who) }
+
+    heard = clients.map(client => lobby.take_outbox(client).text).join("")
+    for leaver in gone { expect not heard.contains("Waiting for {leaver.name}.") }
+  }
+}
