@@ -46,12 +46,14 @@ pub fn Lobby.connect(edit self) -> ClientId {
 }
 
 pub fn Lobby.disconnect(edit self, edit tx: Tx, client: ClientId) {
-  if @clients.at(client).room is some(room_name) {
-    now = Clock.monotonic()
-    @change_room(edit tx, room_name, (room, mail) => room.disconnect(edit mail, client, now))
-  }
-
+  @leave_room(edit tx, client)
   @clients.remove(client)
+}
+
+fn Lobby.leave_room(edit self, edit tx: Tx, client: ClientId) {
+  room_name = @clients.at_to_edit(client).room.take() else return
+  now = Clock.monotonic()
+  @change_room(edit tx, room_name, (room, mail) => room.disconnect(edit mail, client, now))
 }
 
 pub fn Lobby.join(edit self, edit tx: Tx, client: ClientId, room_name: Name, player: Name) {
@@ -126,6 +128,7 @@ pub fn Lobby.quit(edit self, edit tx: Tx, client: ClientId) {
   room_name = @clients.at(client).room else return
   now = Clock.monotonic()
   @change_room(edit tx, room_name, (room, mail) => room.quit(edit mail, client, now))
+  @leave_room(edit tx, client)  // A game could start before the connection has closed.
 }
 
 pub fn Lobby.request(edit self, edit tx: Tx, client: ClientId, request: Request) {

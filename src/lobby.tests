@@ -129,6 +129,7 @@ fn Lobby.take_step(
   step: Step,
   key: SeatKey,
 ) {
+  if step is :start | :look | :pass { @mark_present(edit tx, client) }  // as talk.run_line does
   match step {
     :join => @join(edit tx, client, "yazd", Name(who.name))
     :start => @request(edit tx, client, :start)
@@ -160,8 +161,8 @@ test "once a player has quit, no game waits for them, however slowly their conne
   var clients: List<ClientId> = [lobby.connect(), lobby.connect(), lobby.connect()]
   for (who, step) in Who.all.map(who => (who, Step.join)) + steps {
     if gone.has(who) { continue }
+    if step is :quit and lobby.has_seat(clients[Int(who)]) { gone.push(who) }
     lobby.take_step(edit tx, edit clients[Int(who)], who, step, SeatKey("lost")) catch _ {}
-    if step is :quit { gone.push(who) }
 
     heard = clients.map(client => lobby.take_outbox(client).text).join("")
     for leaver in gone { expect not heard.contains("Waiting for {leaver.name}.") }
