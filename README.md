@@ -59,7 +59,7 @@ These hold for a table, in src/room.stet, given the right connection and the rig
 - A game that everyone is cut off from stays as they left it. It's due to close 15 minutes after the
   last one went, and no table is due to close while anyone is connected to it.
 - The steward's moves are never refused, and he always stops.
-- A game only changes by a move, and keeps the same players in the same seats.
+- A game is left as it is unless a move is made, and keeps the same players in the same seats.
 - A key resumes the seat that has that key and no other, and a wrong one changes nothing.
 
 The compiler also refuses to print a seat's key once it's stored (src/seat_key.stet).
@@ -70,6 +70,7 @@ The compiler also refuses to print a seat's key once it's stored (src/seat_key.s
 - They end at the events and the game's state. That the words and the board say the same is only
   tested. Code outside the rules isn't proved free of panics, and a claim about a table's state
   covers the calls that return. A panic there is caught at run time, and its change is undone.
+  If that change was a disconnection, the seat stays taken.
 - The frost's proof covers the functions that src/secrecy.stet names, and says nothing of timing. A
   table's own messages are only tested, by playing two games whose frosts differ.
 - A new key is plain text in `Lobby.join`, which tells its owner. That nobody else hears it is only
@@ -78,8 +79,9 @@ The compiler also refuses to print a seat's key once it's stored (src/seat_key.s
 ## What else is only tested
 - Whole games against a separate model, and that each game gets its own weather.
 - Reading commands, and passing each to the right table with the right connection.
-- That the clock is looked at, closing deserted tables, and slow clients. Players leave at every
-  move of a whole game, and come and go at random.
+- That the clock is looked at, opening and closing tables, and slow or silent clients. Players leave
+  at every move of a whole game, and come and go at random. No game waits for one who has quit.
+- That a table keeps a game until its last move, and makes the steward's own choice of move for him.
 - test/run.stet plays fifty games at once against the built server.
 
 ## The code
