@@ -26,7 +26,8 @@ Each player connects with any line-by-line client, such as `nc 127.0.0.1 9000`, 
 Each block shows its owner and its kilograms, and each `*` is a bale of straw. Here ann might play
 `water 2 4` behind the wall, `wall 2` or `straw b`. In summer it's `sell c` or `pass`.
 
-Games are kept in memory, and end with the server. The connection isn't encrypted.
+Games are kept in memory, and end with the server. The connection isn't encrypted. A table has no
+password or host, so give yours a name that's hard to guess.
 
 ## What's proved
 These hold for every move of every game. The claims are on `Game` in src/game.stet, in the terms of
