@@ -37,7 +37,7 @@ pub fn describe(event: Event, game: Game, names: [Name]) -> Text {
       gone = blocks_gone.with_noun("block is", "blocks are")
       "\n== Two weeks pass at heat {heat}. The pit loses {kg} kg, and {gone} gone."
     }
-    :ended => describe_ending(game, names)
+    :ended => "\n{describe_ending(game, names)}"
   }
 }
 
@@ -51,9 +51,9 @@ fn describe_batch(batch: Batch, names: [Name]) -> Text {
   "{pond} freezes: {batch.depth.with_noun("block", "blocks")} to cut."
 }
 
-fn describe_ending(game: Game, names: [Name]) -> Text {
+pub fn describe_ending(game: Game, names: [Name]) -> Text {
   unsold = game.pit.block_count().with_noun("block", "blocks")
-  var text = "\n== The game is over, with {unsold} unsold.\n"
+  var text = "== The game is over, with {unsold} unsold.\n"
   ranking = List.filled_by(names.size, player => player).sorted_by(player => -game.coins[player])
   for player in ranking { text.add("  {names[player]}: {game.coins[player]} coins\n") }
 

@@ -18,6 +18,9 @@ pub type ClientId = distinct Int
 
 pub data Message { to: ClientId, text: Text }
 
+// How a game ended, in the words that its table was told, and the keys of all who played it.
+pub data Ending { text: Text, keys: List<SeatKey> }
+
 // A seat has no client if its player was disconnected during the game. The key gets it back.
 // A player is away after they quit or run out of time, and the steward then moves for them.
 type Seat { name: Name, key: SeatKey, client: ClientId?, is_away: Bool = false }
@@ -29,6 +32,7 @@ pub type Room {
   last_shown: Phase = :over,
   deadline: MonotonicTime? = none,  // for this turn, or none if there's no game or it's paused
   pub readonly deserted_since: MonotonicTime? = none,
+  ending: Ending? = none,  // of the game that has just ended, until it's taken
 }
   claim if @game is some(current) { game.is_playable(current) and current.players == @seats.size }
   // A game only waits for a player who isn't away. While anyone is connected, their clock runs.
@@ -307,6 +311,8 @@ pub fn Room.mark_present(
   if @deadline is none { @begin_turn(edit mail, now) }
 }
 
+pub fn Room.take_ending(edit self) -> Ending? { @ending.take() }
+
 fn Room.is_everyone_away(self) -> Bool { @seats.all(seat => seat.is_away) }
 
 fn Room.is_everyone_disconnected(self) -> Bool { @seats.all(seat => seat.client is none) }
@@ -345,7 +351,12 @@ fn Room.begin_turn(edit self, edit mail: List<Message>, now: MonotonicTime) {
     decreases if @game is some(current) { game.moves_left(current) } else { 0 }
 
     game = @game else panic("there are only turns in a game")
-    if game.phase is :over { return @clear_table(edit mail) }
+    if game.phase is :over {
+      text = narration.describe_ending(game, @names())
+      @ending = Ending { text, keys: @seats.map(seat => seat.key) }
+      return @clear_table(edit mail)
+    }
+
     if @is_everyone_away() {
       return @tell_all(edit mail, "Everyone is away, so the game is paused.")
     }

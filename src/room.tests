@@ -109,6 +109,21 @@ fn heard_by(who: Player, mail: [Message]) -> Text {
   mail.filter(message => message.to == ClientId(who)).map(message => message.text).join("\n")
 }
 
+test "however a game ends, it leaves the result that its table heard, for all who played" {
+  var now = Clock.monotonic(), mail = List<Message>()
+  var room = room_after(whole_game - 1, now)
+  last = room.game?.turn else panic("a game is under way")
+  room.take_step(edit mail, (last + 1) % 3, :disconnect, now)
+  expect room.take_ending() is none
+
+  room.take_step(edit mail, last, each(Step.move, :quit, :stall), now + 3m)
+  ending = room.take_ending() else panic("the game has ended")
+  expect ending.keys == [SeatKey("ann"), SeatKey("bob"), SeatKey("cy")]
+  expect ending.text.starts_with("== The game is over") and ending.text.ends_with(" wins.")
+  expect heard_by((last + 2) % 3, mail).contains("\n\n{ending.text}\nAt the table: ")
+  expect room.take_ending() is none
+}
+
 test "the steward sells for a player who leaves on their turn in summer, and they get the coins" {
   var now = Clock.monotonic(), mail = List<Message>()
   var room = room_after(each(0..whole_game - 3), now)

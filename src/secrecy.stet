@@ -23,6 +23,7 @@ pub proof fn text_keeps_the_secret(one: Game, other: Game, names: [Name], event:
   claim board.draw(one, names) == board.draw(other, names)
   claim narration.prompt(one, names) == narration.prompt(other, names)
   claim narration.describe(event, one, names) == narration.describe(event, other, names)
+  claim narration.describe_ending(one, names) == narration.describe_ending(other, names)
 }
 
 type Outcome = accepted(List<Event>) | refused(Refusal)
