@@ -1,11 +1,12 @@
-// The state that all connections share: the rooms, and what each client has yet to be sent.
-// A change runs on a draft, so if it fails or panics, the state stays as it was.
+// The state that all connections share: the rooms, the results, and what each client has yet to be
+// sent. A change runs on a draft, so if it fails or panics, the state stays as it was.
 import codec
 import random
 import shared_state { SharedState, Table, Tx, Visitor }
 import tasks
 import ./command { Name, Request }
 import ./refusal { Refusal }
+import ./results { GameResult, Results }
 import ./room { ClientId, Message, Room }
 import ./seat_key { SeatKey }
 import ./weather { Year }
@@ -24,6 +25,7 @@ type Client { outbox: Outbox = Outbox {}, room: Name? = none }
 pub type Lobby {
   rooms: Table<Name, Room> = Table(),
   clients: Table<ClientId, Client> = Table(),
+  results: Results = Results.new(),
   connections_opened: Int = 0,
   deserted_limit: Size = max_deserted_rooms,
 }
@@ -31,6 +33,7 @@ pub type Lobby {
 fn Lobby.visit_tables(edit self, edit visitor: Visitor) {
   @rooms.visit(edit visitor)
   @clients.visit(edit visitor)
+  @results.visit_tables(edit visitor)
 }
 
 pub fn new() -> SharedState<Lobby> { shared_state.new(Lobby {}, Lobby.visit_tables) }
@@ -146,7 +149,8 @@ fn new_year() -> Year {
   weather.roll_year(edit dice)
 }
 
-// Changes a room, delivers what it has to say, and closes it if it's no longer in use.
+// Changes a room, keeps the result if its game has ended, delivers what it has to say, and closes
+// it if it's no longer in use.
 fn Lobby.change_room<R: Owned, E>(
   edit self,
   edit tx: Tx,
@@ -155,7 +159,13 @@ fn Lobby.change_room<R: Owned, E>(
 ) -> R fails E {
   var mail = List<Message>()
   outcome = change(edit @rooms.at_to_edit(room_name), edit mail)
-  if @rooms.at(room_name).should_close(Clock.monotonic()) { @rooms.remove(room_name) }
+  now = Clock.monotonic()
+  if @rooms.at_to_edit(room_name).take_ending() is some(ending) {
+    keys = ending.keys.map(key => key.digest())
+    @results.add(GameResult { room: room_name, keys, text: ending.text, ended_at: now })
+  }
+
+  if @rooms.at(room_name).should_close(now) { @rooms.remove(room_name) }
   for message in mail { @tell(edit tx, message.to, message.text) }
   outcome
 }

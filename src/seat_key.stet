@@ -11,3 +11,8 @@ pub fn SeatKey.matches(self, other: SeatKey) -> Bool {
 
   sha256.constant_time_eq(@text, other.text)
 }
+
+// Stands for a key in a lookup, whose timing could otherwise give away part of the key.
+pub type KeyDigest { bytes: [u8; 32] }
+
+pub fn SeatKey.digest(self) -> KeyDigest { KeyDigest { bytes: sha256.sha256(@text) } }
