@@ -17,7 +17,8 @@ pub const commands: Str = """
   sell COLUMN         sell your block from the top         sell c
   pass                give up the rest of this round
   look                show the board
-  resume TABLE KEY    get your seat back after being cut off
+  resume TABLE KEY    get your seat back after being cut off,
+                      or see how your last game ended
   rules, help, quit
   """
 

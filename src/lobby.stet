@@ -89,11 +89,21 @@ fn Lobby.open_room(edit self, room_name: Name) {
   @rooms.put(room_name, Room.new())
 }
 
+// Shows the result of the key's last game unless it's in another, and gives back any seat it has.
 pub fn Lobby.resume(edit self, edit tx: Tx, client: ClientId, room_name: Name, key: SeatKey) {
   if @clients.at(client).room is not none { fail Refusal.already_seated }
-  if not @rooms.has(room_name) { fail Refusal.wrong_key }
 
   now = Clock.monotonic()
+  last_result = @results.find(room_name, key.digest(), now)
+  if not (@rooms.has(room_name) and @rooms.at(room_name).has_key(key)) {
+    @tell(edit tx, client, last_result else fail Refusal.wrong_key)
+    return @tell(edit tx, client, "Your seat is gone. To play again, type: join TABLE NAME")
+  }
+
+  if last_result is some(text) and not @rooms.at(room_name).is_playing() {
+    @tell(edit tx, client, text)
+  }
+
   previous =
     @change_room(edit tx, room_name, (room, mail) => room.resume(edit mail, client, key, now))
   @clients.at_to_edit(client).room = room_name

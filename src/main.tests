@@ -2,6 +2,7 @@
 // race can be repeated.
 import tasks
 import server/scenarios { checkpoint, close, send_sigterm, wait, write_bytes }
+import ./help
 
 fn with_server(scenario: fn()) {
   scenarios.run(main, settings: ["--listen", "127.0.0.1:8090"], scenario)
@@ -50,6 +51,7 @@ test "the rules and the commands can be read without a seat, on 80 columns" with
   with_server(() => {
     text = send("reader", "rules\nhelp")
     expect text.contains("A pond freezes if") and text.contains("water POND DEPTH")
+    expect text.contains("or see how your last game ended")
     expect text.lines().all(line => line.size <= 80)
   })
 }
@@ -314,6 +316,163 @@ test "a player who quits just as the game starts isn't waited for" with scenario
     replies = simulate(only: [], () => tasks.map_index(2, i => send(players[i], lines[i])))
     heard = replies[1] + receive("bob")
     expect heard.contains("A game needs at least two players.") or heard.contains("Your turn, bob.")
+  })
+}
+
+const shared_win: Str = """
+  == The game is over, with 0 blocks unsold.
+    ann: 0 coins
+    bo: 0 coins
+  ann and bo share the win.
+
+  """
+const seat_is_gone: Str = "Your seat is gone. To play again, type: join TABLE NAME\n"
+const wrong_key: Str = "Sorry. No seat at that table has that key.\n"
+
+// Sends a line on a connection that's new, and returns what follows the welcome.
+fn send_first(connection: Str, line: Str) -> Text {
+  send(connection, line).strip_prefix("{help.welcome}\n") else panic("the connection isn't new")
+}
+
+fn expect_wrong_key(connection: Str, line: Str) {
+  reply = write_bytes(connection, "{line}\n", 1s)
+  expect reply.bytes().utf8_lossy() == "{help.welcome}\n{wrong_key}"
+  expect reply.is_closed()
+}
+
+// Starts a game for ann and bo, and returns their resume lines.
+fn start_with_keys() -> (Text, Text) {
+  lines = (join_for_resume_line("ann"), join_for_resume_line("bo"))
+  _ = send("ann", "start")
+  lines
+}
+
+// Both pass all winter, and ann is cut off before bo's last pass.
+fn end_without_ann() -> (Text, Text) {
+  lines = start_with_keys()
+  for name in ["ann", "bo", "bo", "ann", "ann", "bo", "bo", "ann", "ann"] { _ = send(name, "pass") }
+  close("ann")
+  _ = receive("bo")
+  expect send("bo", "pass").contains("\n{shared_win}At the table: bo.")
+  lines
+}
+
+// The winner opens the game, the other quits, and the winner sells one block. Returns the result.
+fn win_alone(winner: Str, quitter: Str, quitter_name: Str) -> Text {
+  _ = send(winner, "water 1 1")
+  _ = send(quitter, "quit")
+  heard = send(winner, "wall 1\npass\ncut 1 a\npass\npass\npass\npass\nsell a")
+  standings = "  {winner}: 60 coins\n  {quitter_name}: 0 coins\n"
+  text = "== The game is over, with 0 blocks unsold.\n{standings}{winner} wins.\n"
+  expect heard.contains(text)
+  text
+}
+
+test "a player who was cut off at the end is told the result, and can join again" with scenarios {
+  with_server(() => {
+    (ann, _) = end_without_ann()
+    expect send_first("again", ann) == shared_win + seat_is_gone
+    expect receive("bo") == ""
+
+    reply = send("again", "join yazd ann")
+    expect reply.starts_with("ann sits down. At the table: bo, ann.\n")
+    expect reply.contains("type: resume yazd ") and not reply.contains(ann)
+    expect send("again", ann) == "Sorry. You already have a seat.\n"
+  })
+}
+
+test "players who quit can ask for the result again after their table has closed" with scenarios {
+  with_server(() => {
+    (ann, bo) = start_with_keys()
+    won = win_alone("ann", "bo", "bo")
+    _ = send("ann", "quit")
+    expect send_first("again", bo) == won + seat_is_gone
+    expect send("again", bo) == won + seat_is_gone
+    expect send("again", ann) == won + seat_is_gone
+    expect send("again", "join yazd bo").starts_with("bo sits down. At the table: bo.\n")
+  })
+}
+
+test "a key that still has its seat shows the result, and then resumes the seat" with scenarios {
+  with_server(() => {
+    (_, bo) = end_without_ann()
+    expect send_first("again", bo) == "{shared_win}bo is connected again.\nAt the table: bo.\n"
+    older = write_bytes("bo", "", 1s)
+    expect older.bytes() == "Your seat has moved to another connection.\n"
+    expect older.is_closed()
+  })
+}
+
+test "an old key shows nothing of the next game, and leaves it and its clock alone" with scenarios {
+  with_server(() => {
+    (ann, bo) = end_without_ann()
+    _ = send("new ann", "join yazd ann")
+    _ = send("bo", "start")
+    _ = receive("new ann")
+    board = send("bo", "look")
+    wait(170s)
+    expect send_first("old ann", ann) == shared_win + seat_is_gone
+    expect send("old ann", "look") == "Sorry. Take a seat first: join TABLE NAME\n"
+    expect receive("bo") == "" and receive("new ann") == ""
+
+    expect send_first("again", bo) == "bo is connected again.\n{board}"
+    wait(10s)
+    expect receive("again").starts_with("bo has run out of time.\n")
+  })
+}
+
+test "each key shows the last game that it finished" with scenarios {
+  with_server(() => {
+    (ann, bo) = end_without_ann()
+    new_ann = join_for_resume_line("ann")
+    _ = send("bo", "start")
+    won = win_alone("bo", "ann", "ann")
+    expect send_first("reader", new_ann) == won + seat_is_gone
+    expect send("reader", ann) == shared_win + seat_is_gone
+    expect send("reader", bo) == "{won}bo is connected again.\nAt the table: bo.\n"
+  })
+}
+
+test "a result is shown for 15 minutes, and asking doesn't extend them" with scenarios {
+  with_server(() => {
+    (ann, bo) = end_without_ann()
+    wait(14m + 59s)
+    expect send_first("early", ann) == shared_win + seat_is_gone
+    wait(1s)
+    expect_wrong_key("late", ann)
+    expect send_first("again", bo) == "bo is connected again.\nAt the table: bo.\n"
+  })
+}
+
+test "a result needs the right table and the whole key" with scenarios {
+  with_server(() => {
+    (ann, _) = end_without_ann()
+    expect_wrong_key("elsewhere", ann.replace("yazd", "kerman"))
+    last = if ann.ends_with("0") { "1" } else { "0" }
+    expect_wrong_key("guesser", ann.first_bytes(ann.size - 1) + last)
+  })
+}
+
+test "a key whose seat was given up before it finished a game has no result" with scenarios {
+  with_server(() => {
+    cy = join_for_resume_line("cy")
+    _ = send("cy", "quit")
+    _ = end_without_ann()
+    expect_wrong_key("again", cy)
+  })
+}
+
+test "a key that's used just as its game ends gets the result once" with scenarios {
+  with_server(() => {
+    (ann, _) = start_with_keys()
+    _ = send("ann", "quit")
+    _ = send("bo", "pass\n".repeat(4))
+    connections = ["again", "bo"]
+    lines = [ann, "pass"]
+    replies = simulate(only: [], () => tasks.map_index(2, i => send(connections[i], lines[i])))
+    heard = replies[0] + receive("again")
+    expect heard.count(shared_win) == 1
+    expect heard.contains(seat_is_gone) != heard.contains("ann is connected again.")
   })
 }
 

@@ -156,6 +156,10 @@ pub fn Room.join(edit self, edit mail: List<Message>, client: ClientId, name: Na
   @tell_all(edit mail, "{name} sits down. {@roll_call()}")
 }
 
+pub fn Room.has_key(self, key: SeatKey) -> Bool { @seats.any(seat => seat.key.matches(key)) }
+
+pub fn Room.is_playing(self) -> Bool { @game is not none }
+
 // Moves the seat that has this key to a new connection. Returns the old one if it's still open,
 // which it is when a network has dropped it without a word.
 pub fn Room.resume(
