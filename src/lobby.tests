@@ -1,5 +1,6 @@
 import codec
 import tasks
+import ./game { Move }
 
 // Starts a game for two, and returns its clients.
 fn Lobby.start_game(edit self, edit tx: Tx, room_name: Name) -> ignorable List<ClientId> {
@@ -154,6 +155,15 @@ test "nothing that others are told depends on a player's key" (steps: List<(Who,
   expect heard_by_others(0x11, opening + steps) == heard_by_others(0xee, opening + steps)
 }
 
+test "nothing that others are told depends on a key that has a result" (steps: List<(Who, Step)>) {
+  var game: List<(Who, Step)> = [(:bob, :join), (:ann, :join), (:bob, :start), (:ann, :quit)]
+  game.append(List.filled(5, (Who.bob, Step.pass)))
+  game.append([(:ann, :reconnect), (:bob, :reconnect)])
+  heard = heard_by_others(0x11, game + steps)
+  expect heard.any(text => text.starts_with("== The game is over"))
+  expect heard == heard_by_others(0xee, game + steps)
+}
+
 test "once a player has quit, no game waits for them, however slowly their connection closes" (
   steps: List<(Who, Step)>,
 ) {
@@ -167,4 +177,171 @@ test "once a player has quit, no game waits for them, however slowly their conne
     heard = clients.map(client => lobby.take_outbox(client).text).join("")
     for leaver in gone { expect not heard.contains("Waiting for {leaver.name}.") }
   }
+}
+
+// Seats a player at "yazd", and returns their connection and their key.
+fn Lobby.seat(edit self, edit tx: Tx, name: Name) -> (ClientId, SeatKey) {
+  client = @connect()
+  @join(edit tx, client, "yazd", name)
+  (client, SeatKey(@take_outbox(client).text.words().last() else panic("the key comes last")))
+}
+
+test "a game that ends with nobody left to hear it has a result" {
+  var lobby = Lobby {}, tx = Tx.for_test()
+  (ann, key) = lobby.seat(edit tx, "ann")
+  (bob, _) = lobby.seat(edit tx, "bob")
+  lobby.request(edit tx, ann, :start)
+  for client in [ann, bob, bob, ann, ann, bob, bob, ann, ann] {
+    lobby.request(edit tx, client, :play(:pass))
+  }
+
+  lobby.disconnect(edit tx, ann)
+  lobby.quit(edit tx, bob)
+  expect lobby.rooms.is_empty()
+
+  again = lobby.connect()
+  lobby.resume(edit tx, again, "yazd", key)
+  expect lobby.take_outbox(again).text.contains("ann and bob share the win.\nYour seat is gone.")
+  expect lobby.rooms.is_empty()
+}
+
+test "a deserted game that is pushed out unfinished has no result" {
+  var lobby = Lobby { deserted_limit: 1 }, tx = Tx.for_test()
+  (ann, key) = lobby.seat(edit tx, "ann")
+  (bob, _) = lobby.seat(edit tx, "bob")
+  lobby.request(edit tx, ann, :start)
+  for client in [ann, bob] { lobby.disconnect(edit tx, client) }
+  lobby.start_game(edit tx, "kerman")
+  expect lobby.resume(edit tx, lobby.connect(), "yazd", key) fails :wrong_key
+}
+
+// Makes a different key and different weather each time.
+shared type CountingDice { keys_made: Int = 0 }
+
+CountingDice is Random {
+  fn below(self, n: Int) -> Int { @keys_made % n }
+
+  fn bytes(edit self, n: Int) -> List<u8> {
+    @keys_made += 1
+    List.filled_by(n, at => u8.wrap(@keys_made >> (8 * (at % 4))))
+  }
+}
+
+// A plain model of what one key is owed. `last` has its last game's number, result and time.
+type Holder {
+  key: SeatKey,
+  client: ClientId?,
+  has_seat: Bool = true,
+  last: (Int, Text, MonotonicTime)? = none,
+}
+
+// Plays the game out, and returns the result that the first holder hears.
+fn Lobby.finish_game(edit self, edit tx: Tx, holders: [Holder]) -> Text {
+  clients = holders.filter_map(holder => holder.client)
+  var heard = ""
+  while not heard.contains("To play again") {
+    for client in clients {
+      @mark_present(edit tx, client)
+      for move in [Move.sell(0), :cut(0, [0]), :water(0, 2), :pass] {
+        @request(edit tx, client, :play(move)) catch _ { continue }
+        break
+      }
+    }
+
+    news = clients.map(client => @take_outbox(client).text)[0]
+    heard += news
+    if news == "" {  // The game is waiting for someone who is cut off.
+      _ = tasks.sleep(3m)
+      @enforce_time_limits(edit tx, "yazd")
+    }
+  }
+
+  (_, rest) = heard.cut_text("== The game is over")
+  "== The game is over" + (rest else panic("there was no result")).cut_text("At the table").0
+}
+
+type Happening = join | start | finish | wait | quit(u8) | cut_off(u8) | resume(u8)
+
+test "whatever happens at a table, each key gets the result and the seat that it's owed" (
+  happenings: List<Happening>,
+) with Random = CountingDice {} {
+  var lobby = Lobby { results: Results.new(limit: 2) }, tx = Tx.for_test()
+  var holders = List<Holder>(), is_playing = false, games = 0
+  opening: List<Happening> = [:join, :join, :join, :start, :finish]
+  for happening in opening + happenings {
+    seated = holders.count(holder => holder.has_seat)
+    match happening {
+      :join if not is_playing and seated < 4 => {
+        (client, key) = lobby.seat(edit tx, Name("{holders.size}"))
+        holders.push(Holder { key, client })
+      }
+      :start | :finish if seated >= 2 => {
+        if not is_playing {
+          lobby.request(edit tx, holders[0].client else panic("gone"), :start)
+        }
+
+        is_playing = happening is :start
+        if happening is :finish {
+          text = lobby.finish_game(edit tx, holders)
+          games += 1
+          for edit holder in holders {
+            if holder.has_seat { holder.last = (games, text, Clock.monotonic()) }
+          }
+        }
+      }
+      :wait => _ = tasks.sleep(5m)
+      :quit(which) | :cut_off(which) => {
+        // The first holder stays, to hear how each game ends.
+        edit holder = holders[1 + which % (holders.size - 1)]
+        client = holder.client.take() else continue
+        if happening is :quit(_) { lobby.quit(edit tx, client) }
+        lobby.disconnect(edit tx, client)
+      }
+      :resume(which) => {
+        lobby.check_resume(edit tx, edit holders[which % holders.size], is_playing, games)
+      }
+      else => {}
+    }
+
+    for edit holder in holders {
+      if holder.client is none and not is_playing { holder.has_seat = false }
+    }
+
+    for holder in holders {
+      if not holder.has_seat {
+        var gone = copy holder
+        lobby.check_resume(edit tx, edit gone, is_playing, games)
+      }
+    }
+  }
+}
+
+// Resumes on a new connection, and compares what that's told with the model. Two results are kept.
+fn Lobby.check_resume(edit self, edit tx: Tx, edit holder: Holder, is_playing: Bool, games: Int) {
+  var owed = ""
+  if holder.last is some((game, text, at)) and games - game < 2 and Clock.monotonic() < at + 15m {
+    if not (holder.has_seat and is_playing) { owed = text }
+  }
+
+  for other in @clients.keys() { _ = @take_outbox(other) }
+  before = copy @rooms.at("yazd")
+  client = @connect()
+  if not holder.has_seat and owed == "" {
+    expect @resume(edit tx, client, "yazd", holder.key) fails :wrong_key
+  } else {
+    @resume(edit tx, client, "yazd", holder.key)
+    heard = @take_outbox(client).text
+    if holder.has_seat {
+      expect heard.starts_with(owed) and heard.count("The game is over") == owed.count("is over")
+      expect @has_seat(client)
+      holder.client = client
+      return
+    }
+
+    expect heard == "{owed}Your seat is gone. To play again, type: join TABLE NAME\n"
+  }
+
+  expect not @has_seat(client) and @rooms.at("yazd") == before
+  expect not @clients.any((other, _) => @has_output(other))
+  @disconnect(edit tx, client)
 }
