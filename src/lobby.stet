@@ -91,6 +91,16 @@ fn Lobby.open_room(edit self, room_name: Name) {
 
 // Shows the result of the key's last game unless it's in another, and gives back any seat it has.
 pub fn Lobby.resume(edit self, edit tx: Tx, client: ClientId, room_name: Name, key: SeatKey) {
+  // A key that has no seat here gets none, changes no table and no result, and tells nobody else.
+  claim if not ((old @rooms).get(room_name) is some(room) and room.has_key(key)) {
+    identical(@rooms, old @rooms)
+      and identical(@results, old @results)
+      and @clients.get(client)?.room == (old @clients).get(client)?.room
+      and every other: ClientId {
+        other == client or @clients.get(other) == (old @clients).get(other)
+      }
+  }
+
   if @clients.at(client).room is not none { fail Refusal.already_seated }
 
   now = Clock.monotonic()

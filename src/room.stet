@@ -77,6 +77,20 @@ pub type Room {
   claim every pub method {
     if knows_if_deserted(old self) { knows_if_deserted(self) }
   }
+  // Whenever a game leaves the table, there's an ending for just its players. Nothing else makes
+  // one.
+  claim every pub method except [take_ending] {
+    if old @game is not none and @game is none {
+      @ending is some(ending) and is_for_players_of(old self, ending)
+    } else if waits_fairly(old self) {
+      @ending == old @ending
+    }
+  }
+
+spec fn is_for_players_of(room: Room, ending: Ending) -> Bool {
+  ending.keys.size == room.seats.size
+    and every player, seat in room.seats { ending.keys[player] == seat.key }
+}
 
 spec fn has_same_players(before: Room, after: Room) -> Bool {
   after.seats.size == before.seats.size and every player, seat in after.seats {
@@ -156,7 +170,11 @@ pub fn Room.join(edit self, edit mail: List<Message>, client: ClientId, name: Na
   @tell_all(edit mail, "{name} sits down. {@roll_call()}")
 }
 
-pub fn Room.has_key(self, key: SeatKey) -> Bool { @seats.any(seat => seat.key.matches(key)) }
+pub fn Room.has_key(self, key: SeatKey) -> Bool {
+  claim result == @seats.any(seat => seat.key == key)
+
+  @seats.any(seat => seat.key.matches(key))
+}
 
 pub fn Room.is_playing(self) -> Bool { @game is not none }
 
@@ -349,6 +367,15 @@ fn Room.begin_turn(edit self, edit mail: List<Message>, now: MonotonicTime) {
   claim if old @game is not none { waits_fairly(self) }
   claim @deadline is none or @deadline == now + 3m
   claim if @game is some(current) and @deadline is not none { not is_away(old self, current.turn) }
+  claim if @game is none {
+    @ending is some(ending) and is_for_players_of(old self, ending)
+  } else {
+    @ending == old @ending
+  }
+
+  claim if old @game is some(was) and was.phase is not :over and not is_away(old self, was.turn) {
+    @game == old @game
+  }
 
   @deadline = none
   loop {
