@@ -367,10 +367,15 @@ fn Room.begin_turn(edit self, edit mail: List<Message>, now: MonotonicTime) {
   claim if old @game is not none { waits_fairly(self) }
   claim @deadline is none or @deadline == now + 3m
   claim if @game is some(current) and @deadline is not none { not is_away(old self, current.turn) }
-  claim if @game is none {
-    @ending is some(ending) and is_for_players_of(old self, ending)
-  } else {
+  claim if @game is some(current) {
     @ending == old @ending
+      and @seats == old @seats
+      and old @game is some(was)
+      and game.moves_left(current) <= game.moves_left(was)
+  } else {
+    @ending is some(ending)
+      and is_for_players_of(old self, ending)
+      and @seats.all(seat => seat.client is not none)
   }
 
   claim if old @game is some(was) and was.phase is not :over and not is_away(old self, was.turn) {
