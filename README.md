@@ -26,8 +26,13 @@ Each player connects with any line-by-line client, such as `nc 127.0.0.1 9000`, 
 Each block shows its owner and its kilograms, and each `*` is a bale of straw. Here ann might play
 `water 2 4` behind the wall, `wall 2` or `straw b`. In summer it's `sell c` or `pass`.
 
-Games are kept in memory, and end with the server. The connection isn't encrypted. A table has no
-password or host, so give yours a name that's hard to guess.
+Joining gives you a `resume TABLE KEY` line. It gets your seat back if you're cut off, and for 15
+minutes after your game ends, it shows the result.
+
+Games and results are kept in memory, and end with the server. The connection isn't encrypted. A
+table has no password or host, so give yours a name that's hard to guess. There's no quota for an
+address, so a flood of abandoned or finished games can push out a deserted game or a result before
+its 15 minutes are up.
 
 ## What's proved
 These hold for every move of every game. The claims are on `Game` in src/game.stet, in the terms of
@@ -62,6 +67,14 @@ These hold for a table, in src/room.stet, given the right connection and the rig
 - The steward's moves are never refused, and he always stops.
 - A game is left as it is unless a move is made, and keeps the same players in the same seats.
 - A key resumes the seat that has that key and no other, and a wrong one changes nothing.
+- Whenever a game leaves the table, it leaves a result that has the keys of just its players.
+
+These hold for the results, in src/results.stet and `Lobby.resume`.
+- Of the results that were added, a key finds just the last that it played in, with that table's
+  name and for 15 minutes. It's lost sooner only by making way, when the limit's worth of later
+  games have ended.
+- Resuming with a key that has no seat at the table gets no seat, changes no table and no result,
+  and tells nobody else anything.
 
 The compiler also refuses to print a seat's key once it's stored (src/seat_key.stet).
 
@@ -74,6 +87,7 @@ The compiler also refuses to print a seat's key once it's stored (src/seat_key.s
   If that change was a disconnection, the seat stays taken.
 - The frost's proof covers the functions that src/secrecy.stet names, and says nothing of timing. A
   table's own messages are only tested, by playing two games whose frosts differ.
+- Results are found by a key's SHA-256 digest, and it's assumed that no two keys share one.
 - A new key is plain text in `Lobby.join`, which tells its owner. That nobody else hears it is only
   tested, by comparing two lobbies whose keys differ, and by searching a session for any part of it.
 
@@ -83,10 +97,14 @@ The compiler also refuses to print a seat's key once it's stored (src/seat_key.s
 - That the clock is looked at, opening and closing tables, and slow or silent clients. Players leave
   at every move of a whole game, and come and go at random. No game waits for one who has quit.
 - That a table keeps a game until its last move, and makes the steward's own choice of move for him.
-- test/run.stet plays fifty games at once against the built server.
+- That each result is handed from its table to src/results.stet, that its words are those the table
+  heard, and when `resume` shows it. Those are compared with a model, as players come and go.
+- test/run.stet plays fifty games at once against the built server. test/flood.stet finishes 10,001,
+  to see that the limit on results is 10,000.
 
 ## The code
 In src/, `weather`, `yard`, `pit`, `market` and `game` are the rules, and do no input or output.
 `command`, `board`, `narration` and `help` are the text. `room` is one table of players, `lobby`
 holds all of them, `talk` serves a connection, and `timekeeper` enforces the time limits.
-`seat_key` guards the keys. `rulebook` and `secrecy` are only for the proofs.
+`results` remembers how games ended, and `seat_key` guards the keys. `rulebook` and `secrecy` are
+only for the proofs.
