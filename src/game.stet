@@ -6,7 +6,7 @@ import ./market { Market }
 import ./pit { Block, Pit, Stack, Weight }
 import ./players { Player, PlayerCount }
 import ./refusal { Refusal }
-import ./weather { Frost, Heat, Sky, Year, winter_days }
+import ./weather { Day, Frost, Heat, Sky, Year, winter_days }
 import ./yard { Depth, Pond, Yard }
 
 pub const workers_per_round = 3
@@ -105,6 +105,18 @@ pub fn Game.heat_ahead(self) -> Heat? {
   claim result == heat_after(self)
 
   if @phase is :summer(market) { @year.heats.get(Int(market)) } else { none }
+}
+
+// Returns the game as its players know it. Only the weather that the board shows is real, and the
+// rest is the same in every game, so even playing on in the copy gives nothing away.
+pub fn Game.as_announced(self) -> Game {
+  var year = weather.usual_year
+  if @phase is :winter(day) and @forecast() is some(sky) {
+    year.days[day] = Day { ..year.days[day], flow: @year.days[day].flow, sky }
+  }
+
+  if @phase is :summer(market) and @heat_ahead() is some(heat) { year.heats[Int(market)] = heat }
+  Game { ..self, year }
 }
 
 // Returns the players who have the most coins. A tie is shared.

@@ -27,6 +27,12 @@ pub type Heat = Int where 1 <= it <= 3
 
 pub data Year { days: [Day; winter_days], heats: [Heat; summer_spells] }
 
+// Middling weather, which stands in for any that hasn't been announced.
+pub const usual_year = Year {
+  days: [Day { flow: 4, sky: :hazy, frost: 4 }; winter_days],
+  heats: [1, 1, 2, 2, 3],
+}
+
 const skies: List<Sky> = [:cloudy, :hazy, :hazy, :clear, :clear, :clear]
 
 // The lowest and highest heat of each spell.

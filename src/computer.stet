@@ -1,0 +1,16 @@
+// The computer players. They're shown the game just as its board shows it, and nothing of the
+// table, so they can't know the weather to come or tell a person from a computer.
+import ./easy
+import ./game { Game, Move }
+import ./hard
+
+pub type Level = easy | hard
+
+// Returns a move for the player who has the turn.
+pub fn choose(level: Level, current: Game) -> Move {
+  known = current.as_announced()
+  match level {
+    :easy => easy.choose(known)
+    :hard => hard.choose(known)
+  }
+}

@@ -1,0 +1,117 @@
+// The hard computer player. While there are freezing nights to come, it picks a job by the ice that
+// it can expect from it. It settles all else, such as where to stack and when to sell, by playing
+// each choice out to the end of the game.
+import ./easy
+import ./game { Game, Move }
+import ./pit { max_straw }
+import ./weather { Sky, die_sides, winter_days }
+import ./yard { Depth, Height, freezing_odds, max_depth, max_wall_height, ponds_per_wall }
+
+// What each thing is worth to it, in points that were tuned by play.
+const per_block_frozen = 100
+const per_pond_frozen = -40   // It takes a worker to cut.
+const per_measure_drawn = 20  // No rival can have it.
+const per_block_cut = 80      // Ice can wait in its pond, but the channel's water can't.
+const per_night_shaded = 10
+const per_bale = 5
+
+// Returns a move for the player who has the turn. It plays on in whatever weather `current` has, so
+// that must only be what has been announced.
+pub fn choose(current: Game) -> Move {
+  moves = options(current)
+  most = moves.map(move => points_for(current, move)).max() else panic("a player can always pass")
+  moves.filter(move => points_for(current, move) == most).max_by(move => final_lead(current, move))
+    else panic("some move has the most points")
+}
+
+// Lists the legal moves that it considers.
+fn options(current: Game) -> List<Move> {
+  var moves: List<Move> = [:pass]
+  if current.phase is :summer(_) {
+    for column in current.pit.uncovered(current.turn) { moves.push(:sell(column)) }
+    return moves
+  }
+
+  for pond, contents in current.yard.ponds {
+    if contents is :dry {
+      for depth in 1..=min(current.yard.left, max_depth) { moves.push(:water(pond, depth)) }
+    }
+
+    if contents is :ice(owner, depth) and owner == current.turn {
+      for columns in stackings(depth, current.pit.stacks.size) { moves.push(:cut(pond, columns)) }
+    }
+
+    can_raise = current.yard.shade(pond) < max_wall_height and current.forecast() is not none
+    if can_raise and pond % ponds_per_wall == 0 { moves.push(:wall(pond)) }
+  }
+
+  for column, stack in current.pit.stacks {
+    if stack.straw < max_straw { moves.push(:straw(column)) }
+  }
+
+  moves
+}
+
+// The blocks go either on one column or side by side.
+fn stackings(blocks: Depth, width: Size) -> List<List<Size>> {
+  var ways = List<List<Size>>()
+  for first in 0..width {
+    ways.push(List.filled(blocks, first))
+    if blocks > 1 and first + blocks <= width {
+      ways.push(List.filled_by(blocks, at => first + at))
+    }
+  }
+
+  ways
+}
+
+// Once the last night has fallen, all moves score the same, and so all are played out.
+fn points_for(current: Game, move: Move) -> Int {
+  sky = current.forecast() else return 0
+  match move {
+    :water(pond, depth) => {
+      expected_points(depth, current.yard.shade(pond), sky) + per_measure_drawn * depth
+    }
+    :wall(pond) => wall_points(current, pond, sky)
+    :cut(_, columns) => per_block_cut * columns.size
+    :straw(_) => per_bale
+    :sell(_) | :pass => 0
+  }
+}
+
+// What a pond of water is worth, by its odds of freezing tonight.
+fn expected_points(depth: Depth, shade: Height, sky: Sky) -> Int {
+  freezing_odds(depth, shade, sky) * (per_block_frozen * depth + per_pond_frozen) / die_sides
+}
+
+// A wall helps the water that's behind it tonight, even a rival's, and then stays for later nights.
+fn wall_points(current: Game, pond: Size, sky: Sky) -> Int {
+  :winter(day) = current.phase else panic("walls are raised in winter")
+  shade = current.yard.shade(pond)
+  var points = per_night_shaded * (winter_days - 2 - day)
+  for contents in current.yard.ponds[pond..pond + ponds_per_wall] {
+    :water(owner, depth) = contents else continue
+    gain = expected_points(depth, shade + 1, sky) - expected_points(depth, shade, sky)
+    points += if owner == current.turn { gain } else { -gain / (current.players - 1) }
+  }
+
+  points
+}
+
+// How many coins the player would end up ahead of their best rival, if they made this move and then
+// everyone played like an easy player.
+fn final_lead(current: Game, move: Move) -> Int {
+  var trial = copy current, next = copy move
+  loop {
+    _ = trial.play(trial.turn, next) catch why { panic("a legal move was refused: {why.name}") }
+    if trial.phase is :over { break }
+    next = easy.choose(trial)
+  }
+
+  var best_rival = 0
+  for player, coins in trial.coins {
+    if player != current.turn { best_rival = max(best_rival, coins) }
+  }
+
+  trial.coins[current.turn] - best_rival
+}
