@@ -1,4 +1,5 @@
 // Reads the lines that players type.
+import ./computer { Level }
 import ./game { Move }
 import ./labels
 import ./refusal { Refusal }
@@ -21,7 +22,7 @@ pub type Command =
   | quit
 
 // What only a player who has a seat can ask for.
-pub type Request = start | look | play(Move)
+pub type Request = start | look | play(Move) | invite(name: Name, level: Level)
 
 // Returns none for a blank line. Capitals and extra spaces make no difference.
 pub fn parse(line: [u8]) -> Command? {
@@ -38,6 +39,10 @@ pub fn parse(line: [u8]) -> Command? {
     ["quit"] => :quit
     ["start"] => :at_table(:start)
     ["look"] => :at_table(:look)
+    ["invite", name, word] if Level.from_name(word) is some(level) => {
+      :at_table(:invite(parse_name(name), level))
+    }
+    ["invite", ..] => fail Refusal.bad_invite
     [verb, ..] => :at_table(:play(parse_move(verb, words[1..])))
   }
 }

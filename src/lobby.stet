@@ -161,6 +161,7 @@ pub fn Lobby.request(edit self, edit tx: Tx, client: ClientId, request: Request)
     :start => room.start(edit mail, new_year(), now)
     :look => room.look(edit mail, client)
     :play(move) => room.play(edit mail, client, move, now)
+    :invite(name, level) => room.invite(edit mail, name, level)
   })
 }
 

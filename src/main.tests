@@ -97,11 +97,14 @@ fn start_game() -> ignorable Text {
   text
 }
 
+const too_few: Str =
+  "Sorry. A game needs at least two players. To add one, type: invite NAME easy\n"
+
 test "a game needs two players, and takes no more once it has begun" with scenarios {
   with_server(() => {
     expect send("cy", "start").ends_with("Sorry. Take a seat first: join TABLE NAME\n")
     _ = send("cy", "join kerman cy")
-    expect send("cy", "start") == "Sorry. A game needs at least two players.\n"
+    expect send("cy", "start") == too_few
     expect send("cy", "pass") == "Sorry. No game is under way.\n"
 
     expect start_game().contains("Your turn, ann.")
@@ -473,6 +476,81 @@ test "a key that's used just as its game ends gets the result once" with scenari
     heard = replies[0] + receive("again")
     expect heard.count(shared_win) == 1
     expect heard.contains(seat_is_gone) != heard.contains("ann is connected again.")
+  })
+}
+
+test "a lone player can invite a computer player, which moves when it has the turn" with scenarios {
+  with_server(() => {
+    _ = join("ann")
+    expect send("ann", "start") == too_few
+    expect send("ann", "invite zal easy") == "zal sits down. At the table: ann, zal (easy).\n"
+    begun = send("ann", "start")
+    expect begun.starts_with("\n== Winter begins. At the table: ann, zal (easy).\n")
+
+    third = if begun.contains("6 of 6 measures") {
+      "zal raises the wall over pond 1 to height 1."
+    } else if begun.contains("8 of 8 measures") {
+      "zal fills pond 3 to depth 2."
+    } else {
+      "zal fills pond 3 to depth 3."
+    }
+
+    heard = send("ann", "pass")
+    fills = "zal fills pond 1 to depth 3.\nzal fills pond 2 to depth 3."
+    expect heard.starts_with("ann passes.\n{fills}\n{third}\n\n== Night falls")
+    morning = (heard.cut_text("== Day 2 of 5.").1 else panic("day 2 has begun")).lines()
+    expect morning[1].starts_with("zal ") and morning[3].starts_with("Day 2 of 5.")
+    expect heard.contains("Workers: ann 3, zal 2\nYour turn, ann.")
+  })
+}
+
+test "a game with a computer player pauses, and is kept as it was" with scenarios {
+  with_server(() => {
+    resume = join_for_resume_line("ann")
+    _ = send("ann", "invite zal hard\nstart")
+    wait(3m)
+    expect receive("ann").lines() == [
+      "ann has run out of time.",
+      "The steward moves for ann until they type: look",
+      "Everyone is away, so the game is paused.",
+    ]
+
+    _ = send("ann", "look")
+    board = send("ann", "look")
+    expect board.contains("Day 1 of 5.")
+      and board.contains("Workers: ann 3, zal 3\nYour turn, ann.")
+    _ = send("ann", "quit")
+    wait(14m)
+    expect send_first("again", resume) == "ann is connected again.\n{board}ann is back.\n{board}"
+  })
+}
+
+test "a computer player and the steward each move for their own seat" with scenarios {
+  with_server(() => {
+    _ = send("ann", "join yazd ann\ninvite zal easy")
+    _ = join("bo")
+    _ = send("ann", "start")
+    _ = send("bo", "quit")
+    _ = receive("ann")
+    heard = send("ann", "wall 1")
+    expect heard.contains("height 1.\nzal fills pond 1 to depth 3.\nbo passes.\n\nDay 1 of 5.")
+    expect heard.contains("Your turn, ann.")
+  })
+}
+
+test "a computer player is in the result, and leaves with the last person" with scenarios {
+  with_server(() => {
+    resume = join_for_resume_line("ann")
+    _ = send("ann", "invite zal easy\nstart\n{"pass\n".repeat(4)}")
+    heard = send("ann", "pass")
+    invitation = "At the table: ann, zal (easy). To play again, type: start\n"
+    expect heard.contains("\n  zal: ") and heard.contains("\n  ann: 0 coins\n")
+    expect heard.ends_with(invitation)
+
+    _ = send("ann", "quit")
+    expect join("bo").contains("bo sits down. At the table: bo.\n")
+    result = send_first("again", resume).strip_suffix(seat_is_gone) else panic("her seat is gone")
+    expect result.starts_with("== The game is over") and heard.ends_with("{result}{invitation}")
   })
 }
 

@@ -30,7 +30,8 @@ pub table Refusal    | reason: Str {
   bad_depth          | "A pond is 1 to 4 deep."
   not_seated         | "Take a seat first: join TABLE NAME"
   game_under_way     | "That table's game has begun."
-  too_few_players    | "A game needs at least two players."
+  too_few_players    | "A game needs at least two players. To add one, type: invite NAME easy"
+  bad_invite         | "Write it as: invite NAME easy, or: invite NAME hard"
   bad_resume         | "Write it as: resume TABLE KEY"
   wrong_key          | "No seat at that table has that key."
 }

@@ -2,6 +2,7 @@
 // Nothing here does any input or output: what the players should be told goes into a list.
 import ./board
 import ./command { Name }
+import ./computer { Level }
 import ./game { Game, Move, Phase }
 import ./labels
 import ./narration
@@ -18,12 +19,28 @@ pub type ClientId = distinct Int
 
 pub data Message { to: ClientId, text: Text }
 
-// How a game ended, in the words that its table was told, and the keys of all who played it.
+// How a game ended, in the words that its table was told, and the keys of the people who played it.
 pub data Ending { text: Text, keys: List<SeatKey> }
 
-// A seat has no client if its player was disconnected during the game. The key gets it back.
-// A player is away after they quit or run out of time, and the steward then moves for them.
-type Seat { name: Name, key: SeatKey, client: ClientId?, is_away: Bool = false }
+type Occupant = person(key: SeatKey) | computer(level: Level)
+
+// A person's seat has no client if they were disconnected during the game. The key gets it back.
+// A person is away after they quit or run out of time, and the steward then moves for them.
+type Seat { name: Name, occupant: Occupant, client: ClientId? = none, is_away: Bool = false }
+
+fn Seat.is_computer(self) -> Bool { @occupant is :computer(_) }
+
+fn Seat.key(self) -> SeatKey? {
+  if @occupant is :person(key) { key } else { none }
+}
+
+fn Seat.has_key(self, key: SeatKey) -> Bool { @occupant is :person(own) and own.matches(key) }
+
+// Returns the move that's made for this seat, or none if a person is here to choose it.
+fn Seat.automatic_move(self, game: Game) -> Move? {
+  if @occupant is :computer(level) { return computer.choose(level, game) }
+  if @is_away { game.steward_move() } else { none }
+}
 
 // During a game, a seat's position is its player's number.
 pub type Room {
@@ -35,7 +52,12 @@ pub type Room {
   ending: Ending? = none,  // of the game that has just ended, until it's taken
 }
   claim if @game is some(current) { game.is_playable(current) and current.players == @seats.size }
-  // A game only waits for a player who isn't away. While anyone is connected, their clock runs.
+  // A computer player has no connection, is never away, and never has a table without a person.
+  claim every seat in @seats {
+    if seat.occupant is :computer(_) { seat.client is none and not seat.is_away }
+  }
+  claim @seats.is_empty() or @seats.any(seat => seat.occupant is :person(_))
+  // A game only waits for a person who isn't away. While anyone is connected, their clock runs.
   claim every pub method {
     if waits_fairly(old self) { waits_fairly(self) }
   }
@@ -49,9 +71,9 @@ pub type Room {
       @deadline is none or @deadline == old @deadline
     }
   }
-  // Nobody moves for a player unless they're away, which takes quitting or running out of time.
+  // Nobody moves for a person unless they're away, which takes quitting or running out of time.
   claim every pub method except [play, quit, enforce_deadline] {
-    before Game.play(_, mover, _) { is_away(old self, mover) }
+    before Game.play(_, mover, _) { is_automatic(old self, mover) }
   }
   claim every pub method except [quit, enforce_deadline] {
     if waits_fairly(old self) {
@@ -88,13 +110,13 @@ pub type Room {
   }
 
 spec fn is_for_players_of(room: Room, ending: Ending) -> Bool {
-  ending.keys.size == room.seats.size
-    and every player, seat in room.seats { ending.keys[player] == seat.key }
+  ending.keys
+    == room.seats.filter_map(seat => if seat.occupant is :person(key) { key } else { none })
 }
 
 spec fn has_same_players(before: Room, after: Room) -> Bool {
   after.seats.size == before.seats.size and every player, seat in after.seats {
-    seat.name == before.seats[player].name and seat.key == before.seats[player].key
+    seat.name == before.seats[player].name and seat.occupant == before.seats[player].occupant
   }
 }
 
@@ -104,7 +126,24 @@ spec fn is_deserted(room: Room) -> Bool {
 
 spec fn knows_if_deserted(room: Room) -> Bool {
   (room.deserted_since is not none) == is_deserted(room)
-    and (room.game is not none or room.seats.all(seat => seat.client is not none))
+    and (room.game is not none or is_every_person_connected(room))
+}
+
+spec fn is_every_person_connected(room: Room) -> Bool {
+  room.seats.all(seat => seat.occupant is :computer(_) or seat.client is not none)
+}
+
+spec fn is_paused(room: Room) -> Bool {
+  room.game is not none and room.seats.all(seat => seat.occupant is :computer(_) or seat.is_away)
+}
+
+spec fn is_computer(room: Room, player: Int) -> Bool {
+  room.seats.get(player) is some(seat) and seat.occupant is :computer(_)
+}
+
+// Whether the server makes this player's moves.
+spec fn is_automatic(room: Room, player: Int) -> Bool {
+  is_computer(room, player) or is_away(room, player)
 }
 
 spec fn is_away(room: Room, player: Int) -> Bool {
@@ -125,8 +164,8 @@ spec fn is_late(room: Room, player: Int, now: MonotonicTime) -> Bool {
 spec fn waits_fairly(room: Room) -> Bool {
   current = room.game else return room.deadline is none and room.seats.all(seat => not seat.is_away)
   if current.phase is :over { return false }
-  if room.seats.all(seat => seat.is_away) { return room.deadline is none }
-  not is_away(room, current.turn) and (room.deadline is not none or is_deserted(room))
+  if is_paused(room) { return room.deadline is none }
+  not is_automatic(room, current.turn) and (room.deadline is not none or is_deserted(room))
 }
 
 // Whenever a clock is started, it has three minutes on it.
@@ -155,25 +194,48 @@ pub fn Room.should_close(self, now: MonotonicTime) -> Bool {
 
 pub fn Room.join(edit self, edit mail: List<Message>, client: ClientId, name: Name, key: SeatKey) {
   claim if succeeds {
-    @seats == old @seats + [Seat { name, key, client }]
+    @seats == old @seats + [Seat { name, occupant: :person(key), client }]
   } else {
     self == old self
   }
 
+  @add_seat(edit mail, Seat { name, occupant: :person(key), client })
+}
+
+// Seats a computer player, for a person who is at the table.
+pub fn Room.invite(edit self, edit mail: List<Message>, name: Name, level: Level) {
+  require not @seats.is_empty()
+  claim if succeeds {
+    @seats == old @seats + [Seat { name, occupant: :computer(level) }]
+  } else {
+    self == old self
+  }
+
+  @add_seat(edit mail, Seat { name, occupant: :computer(level) })
+}
+
+fn Room.add_seat(edit self, edit mail: List<Message>, newcomer: Seat) {
   if @game is not none { fail Refusal.game_under_way }
   if @seats.size >= max_players { fail Refusal.table_full }
-  if @seats.any(seat => labels.of_owner(seat.name) == labels.of_owner(name)) {
+  if @seats.any(seat => labels.of_owner(seat.name) == labels.of_owner(newcomer.name)) {
     fail Refusal.name_taken
   }
 
-  @seats.push(Seat { name, key, client })
-  @tell_all(edit mail, "{name} sits down. {@roll_call()}")
+  @seats.push(newcomer)
+  @tell_all(edit mail, "{newcomer.name} sits down. {@roll_call()}")
+}
+
+// Computer players leave with the last person, and so the room closes.
+fn Room.remove_seat(edit self, edit mail: List<Message>, player: Player) {
+  leaver = @seats.remove(player)
+  if @seats.all(seat => seat.is_computer()) { @seats.clear() }
+  @tell_all(edit mail, "{leaver.name} leaves. {@roll_call()}")
 }
 
 pub fn Room.has_key(self, key: SeatKey) -> Bool {
-  claim result == @seats.any(seat => seat.key == key)
+  claim result == @seats.any(seat => seat.occupant == :person(key))
 
-  @seats.any(seat => seat.key.matches(key))
+  @seats.any(seat => seat.has_key(key))
 }
 
 pub fn Room.is_playing(self) -> Bool { @game is not none }
@@ -188,19 +250,19 @@ pub fn Room.resume(
   now: MonotonicTime,
 ) -> ClientId? {
   // A key gets its own seat and no other, and a wrong one changes nothing.
-  claim succeeds == (old @seats).any(seat => seat.key == key)
+  claim succeeds == (old @seats).any(seat => seat.occupant == :person(key))
   claim every player, seat in @seats {
-    seat == (old @seats)[player] or (seat.key == key and seat.client == client)
+    seat == (old @seats)[player] or (seat.occupant == :person(key) and seat.client == client)
   }
 
   claim if succeeds {
-    @seats.any(seat => seat.key == key and seat.client == client)
+    @seats.any(seat => seat.occupant == :person(key) and seat.client == client)
   }
 
   claim if fails { self == old self and mail == old mail }
   claim gives_a_full_turn(old self, self, now)
 
-  player = @seats.find_where(seat => seat.key.matches(key)) else fail Refusal.wrong_key
+  player = @seats.find_where(seat => seat.has_key(key)) else fail Refusal.wrong_key
   previous = replace(edit @seats[player].client, client)
   @deserted_since = none
   if @game is not none and @deadline is none and not @is_everyone_away() {
@@ -217,8 +279,7 @@ pub fn Room.disconnect(edit self, edit mail: List<Message>, client: ClientId, no
 
   player = @seat_of(client)
   if @game is none {
-    seat = @seats.remove(player)
-    @tell_all(edit mail, "{seat.name} leaves. {@roll_call()}")
+    @remove_seat(edit mail, player)
   } else {
     @seats[player].client = none
     @tell_all(edit mail, "{@seats[player].name} is disconnected.")
@@ -249,7 +310,7 @@ pub fn Room.play(
   now: MonotonicTime,
 ) {
   claim before Game.play(_, mover, made) {
-    is_away(old self, mover) or (sits_at(old self, mover, client) and made == move)
+    is_automatic(old self, mover) or (sits_at(old self, mover, client) and made == move)
   }
 
   // A legal move is made, and the next player gets a full three minutes.
@@ -269,7 +330,10 @@ pub fn Room.is_overdue(self, now: MonotonicTime) -> Bool { @deadline is some(due
 
 pub fn Room.enforce_deadline(edit self, edit mail: List<Message>, now: MonotonicTime) {
   claim gives_a_full_turn(old self, self, now)
-  claim before Game.play(_, mover, _) { is_away(old self, mover) or is_late(old self, mover, now) }
+  claim before Game.play(_, mover, _) {
+    is_automatic(old self, mover) or is_late(old self, mover, now)
+  }
+
   claim every player in 0..@seats.size {
     not is_away(self, player) or is_away(old self, player) or is_late(old self, player, now)
   }
@@ -295,7 +359,7 @@ pub fn Room.enforce_deadline(edit self, edit mail: List<Message>, now: Monotonic
 
 pub fn Room.quit(edit self, edit mail: List<Message>, client: ClientId, now: MonotonicTime) {
   claim before Game.play(_, mover, _) {
-    is_away(old self, mover) or sits_at(old self, mover, client)
+    is_automatic(old self, mover) or sits_at(old self, mover, client)
   }
 
   claim every player in 0..@seats.size {
@@ -335,7 +399,7 @@ pub fn Room.mark_present(
 
 pub fn Room.take_ending(edit self) -> Ending? { @ending.take() }
 
-fn Room.is_everyone_away(self) -> Bool { @seats.all(seat => seat.is_away) }
+fn Room.is_everyone_away(self) -> Bool { @seats.all(seat => seat.is_computer() or seat.is_away) }
 
 fn Room.is_everyone_disconnected(self) -> Bool { @seats.all(seat => seat.client is none) }
 
@@ -355,18 +419,21 @@ fn Room.make_move(edit self, edit mail: List<Message>, player: Player, move: Mov
   @game = game
 }
 
-// Lets the steward move until a player who's here has the turn, and starts that player's clock.
-// With nobody here the game is paused, so that a break doesn't play it out to the end.
+// Lets the steward and the computer players move until a person who's here has the turn, and starts
+// their clock. With nobody here the game is paused, so that a break doesn't play it out to the end.
 fn Room.begin_turn(edit self, edit mail: List<Message>, now: MonotonicTime) {
-  // The steward's moves are never refused, and come to an end.
+  // Their moves are never refused, and come to an end.
   claim Room.make_move never failed
   claim terminates
 
-  claim before Game.play(_, mover, _) { is_away(old self, mover) }
+  claim before Game.play(_, mover, _) { is_automatic(old self, mover) }
   claim every player in 0..@seats.size { not is_away(self, player) or is_away(old self, player) }
   claim if old @game is not none { waits_fairly(self) }
   claim @deadline is none or @deadline == now + 3m
-  claim if @game is some(current) and @deadline is not none { not is_away(old self, current.turn) }
+  claim if @game is some(current) and @deadline is not none {
+    not is_automatic(old self, current.turn)
+  }
+
   claim if @game is some(current) {
     @ending == old @ending
       and @seats == old @seats
@@ -375,10 +442,12 @@ fn Room.begin_turn(edit self, edit mail: List<Message>, now: MonotonicTime) {
   } else {
     @ending is some(ending)
       and is_for_players_of(old self, ending)
-      and @seats.all(seat => seat.client is not none)
+      and is_every_person_connected(self)
   }
 
-  claim if old @game is some(was) and was.phase is not :over and not is_away(old self, was.turn) {
+  claim if old @game is some(was)
+      and was.phase is not :over
+      and not is_automatic(old self, was.turn) {
     @game == old @game
   }
 
@@ -389,7 +458,7 @@ fn Room.begin_turn(edit self, edit mail: List<Message>, now: MonotonicTime) {
     game = @game else panic("there are only turns in a game")
     if game.phase is :over {
       text = narration.describe_ending(game, @names())
-      @ending = Ending { text, keys: @seats.map(seat => seat.key) }
+      @ending = Ending { text, keys: @seats.filter_map(seat => seat.key()) }
       return @clear_table(edit mail)
     }
 
@@ -397,9 +466,9 @@ fn Room.begin_turn(edit self, edit mail: List<Message>, now: MonotonicTime) {
       return @tell_all(edit mail, "Everyone is away, so the game is paused.")
     }
 
-    if not @seats[game.turn].is_away { break }
-    @make_move(edit mail, game.turn, game.steward_move()) catch why {
-      panic("the steward's move was refused: {why.name}")
+    move = @seats[game.turn].automatic_move(game) else break
+    @make_move(edit mail, game.turn, move) catch why {
+      panic("an automatic move was refused: {why.name}")
     }
   }
 
@@ -410,7 +479,7 @@ fn Room.begin_turn(edit self, edit mail: List<Message>, now: MonotonicTime) {
 fn Room.clear_table(edit self, edit mail: List<Message>) {
   @game = none
   @last_shown = :over
-  @seats.retain(seat => seat.client is not none)
+  @seats.retain(seat => seat.is_computer() or seat.client is not none)
   for edit seat in @seats { seat.is_away = false }
   @tell_all(edit mail, "{@roll_call()} To play again, type: start")
 }
@@ -442,7 +511,14 @@ fn Room.seat_of(self, client: ClientId) -> Player {
 
 fn Room.names(self) -> List<Name> { @seats.map(seat => seat.name) }
 
-fn Room.roll_call(self) -> Text { "At the table: {@names().join(", ")}." }
+fn Room.roll_call(self) -> Text {
+  listed = @seats.map(seat => match seat.occupant {
+    :person(_) => "{seat.name}"
+    :computer(level) => "{seat.name} ({level.name})"
+  })
+
+  "At the table: {listed.join(", ")}."
+}
 
 fn Room.tell_all(self, edit mail: List<Message>, text: Str) {
   for seat in @seats {

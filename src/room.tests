@@ -195,3 +195,19 @@ test "until a night falls, nothing that a player is told depends on its frost or
   expect said.any(text => text.contains("Day {night + 1} of 5. Channel"))
   expect said_before_night(night, other_year, now) == said
 }
+
+test "an easy player cuts its ponds in order, between a person's moves" {
+  var room = Room.new(), now = Clock.monotonic(), mail = List<Message>()
+  room.take_step(edit mail, 0, :join, now)
+  room.invite(edit mail, "zal", :easy)
+  room.start(edit mail, steady_year(6), now)
+  for move in [Move.wall(0), :wall(0), :pass, :pass] {
+    room.play(edit mail, ClientId(0), move, now)
+  }
+
+  heard = heard_by(0, mail)
+  expect heard.contains("height 1.\nzal fills pond 1 to depth 3.\n")
+  expect heard.contains("height 2.\nzal fills pond 2 to depth 3.\n")
+  expect heard.contains("will be clear.\nzal cuts pond 1, and stacks it on a, b, c.\n")
+  expect heard.contains("ann passes.\nzal cuts pond 2, and stacks it on d, e, a.\n")
+}
