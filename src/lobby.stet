@@ -61,7 +61,7 @@ fn Lobby.leave_room(edit self, edit tx: Tx, client: ClientId) {
 
 pub fn Lobby.join(edit self, edit tx: Tx, client: ClientId, room_name: Name, player: Name) {
   if @clients.at(client).room is not none { fail Refusal.already_seated }
-  if not @rooms.has(room_name) { @open_room(room_name) }
+  if not @is_open(room_name, Clock.monotonic()) { @open_room(room_name) }
 
   // This is the only place that has a new key's text, and only its owner may be told it.
   key_text = codec.hex(Random.bytes(16))
@@ -70,6 +70,11 @@ pub fn Lobby.join(edit self, edit tx: Tx, client: ClientId, room_name: Name, pla
   @clients.at_to_edit(client).room = room_name
   @tell(edit tx, client, "Once two to four are seated, any of you can type: start")
   @tell(edit tx, client, "If you're cut off during the game, type: resume {room_name} {key_text}")
+}
+
+// A room whose time is up counts as closed, though the timekeeper may take a second to remove it.
+fn Lobby.is_open(self, room_name: Name, now: MonotonicTime) -> Bool {
+  @rooms.has(room_name) and not @rooms.at(room_name).should_close(now)
 }
 
 // A room that's in use has a connection, and the listener limits those and shares them out among
@@ -105,7 +110,7 @@ pub fn Lobby.resume(edit self, edit tx: Tx, client: ClientId, room_name: Name, k
 
   now = Clock.monotonic()
   last_result = @results.find(room_name, key.digest(), now)
-  if not (@rooms.has(room_name) and @rooms.at(room_name).has_key(key)) {
+  if not (@is_open(room_name, now) and @rooms.at(room_name).has_key(key)) {
     @tell(edit tx, client, last_result else fail Refusal.wrong_key)
     return @tell(edit tx, client, "Your seat is gone. To play again, type: join TABLE NAME")
   }

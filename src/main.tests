@@ -525,6 +525,18 @@ test "a game with a computer player pauses, and is kept as it was" with scenario
   })
 }
 
+test "a game with a computer player is gone 15 minutes after its person" with scenarios {
+  with_server(() => {
+    resume = join_for_resume_line("ann")
+    _ = send("ann", "invite zal hard\nstart")
+    wait(3m)
+    _ = send("ann", "look\nquit")
+    wait(15m)
+    expect_wrong_key("late", resume)
+    expect join("bo").contains("bo sits down. At the table: bo.\n")
+  })
+}
+
 test "a computer player and the steward each move for their own seat" with scenarios {
   with_server(() => {
     _ = send("ann", "join yazd ann\ninvite zal easy")
