@@ -22,7 +22,12 @@ pub type Command =
   | quit
 
 // What only a player who has a seat can ask for.
-pub type Request = start | look | play(Move) | invite(name: Name, level: Level)
+pub type Request =
+  | start
+  | look
+  | play(Move)
+  | invite(name: Name, level: Level)
+  | dismiss(name: Text)
 
 // Returns none for a blank line. Capitals and extra spaces make no difference.
 pub fn parse(line: [u8]) -> Command? {
@@ -43,6 +48,8 @@ pub fn parse(line: [u8]) -> Command? {
       :at_table(:invite(parse_name(name), level))
     }
     ["invite", ..] => fail Refusal.bad_invite
+    ["dismiss", name] => :at_table(:dismiss(name))
+    ["dismiss", ..] => fail Refusal.bad_dismiss
     [verb, ..] => :at_table(:play(parse_move(verb, words[1..])))
   }
 }

@@ -9,6 +9,7 @@ pub const welcome: Str = """
 pub const commands: Str = """
   join TABLE NAME     sit down at a table, which is opened if it's new
   invite NAME easy    seat a computer player, either easy or hard
+  dismiss NAME        remove a computer player
   start               begin the game, once two to four are seated
   water POND DEPTH    fill a dry pond, 1 to 4 deep         water 1 3
   wall POND           raise the wall over a pond           wall 1

@@ -167,6 +167,7 @@ pub fn Lobby.request(edit self, edit tx: Tx, client: ClientId, request: Request)
     :look => room.look(edit mail, client)
     :play(move) => room.play(edit mail, client, move, now)
     :invite(name, level) => room.invite(edit mail, name, level)
+    :dismiss(name) => room.dismiss(edit mail, name)
   })
 }
 

@@ -51,6 +51,7 @@ test "the rules and the commands can be read without a seat, on 80 columns" with
   with_server(() => {
     text = send("reader", "rules\nhelp")
     expect text.contains("A pond freezes if") and text.contains("water POND DEPTH")
+    expect text.contains("invite NAME easy") and text.contains("dismiss NAME")
     expect text.contains("or see how your last game ended")
     expect text.lines().all(line => line.size <= 80)
   })
@@ -501,6 +502,36 @@ test "a lone player can invite a computer player, which moves when it has the tu
     morning = (heard.cut_text("== Day 2 of 5.").1 else panic("day 2 has begun")).lines()
     expect morning[1].starts_with("zal ") and morning[3].starts_with("Day 2 of 5.")
     expect heard.contains("Workers: ann 3, zal 2\nYour turn, ann.")
+  })
+}
+
+const name_taken: Str =
+  "Sorry. That name is taken, or begins with the same three letters as another.\n"
+
+test "any seated person can invite or dismiss a computer player, between games" with scenarios {
+  with_server(() => {
+    _ = join("ann")
+    for line in ["invite", "invite zal", "invite zal clever", "invite zal easy now"] {
+      expect send("ann", line) == "Sorry. Write it as: invite NAME easy, or: invite NAME hard\n"
+    }
+
+    expect send("ann", "dismiss\ndismiss a b") == "Sorry. Write it as: dismiss NAME\n".repeat(2)
+    expect send("ann", "invite z@l easy") == "Sorry. A name is 1 to 12 letters or digits.\n"
+    expect send("ann", "invite anna hard") == name_taken
+    expect send("ann", "INVITE Zal HARD") == "zal sits down. At the table: ann, zal (hard).\n"
+    expect join("bo").contains("bo sits down. At the table: ann, zal (hard), bo.\n")
+    _ = receive("ann")
+    for name in ["ann", "bo", "za", "zale", "z@l"] {
+      expect send("bo", "dismiss {name}") == "Sorry. No computer player has that name.\n"
+    }
+
+    expect send("bo", "dismiss zal") == "zal leaves. At the table: ann, bo.\n"
+    expect receive("ann") == "zal leaves. At the table: ann, bo.\n"
+
+    _ = send("ann", "start")
+    both = "invite zal easy\ndismiss zal"
+    expect send("ann", both) == "Sorry. That table's game has begun.\n".repeat(2)
+    expect send_first("cy", both) == "Sorry. Take a seat first: join TABLE NAME\n".repeat(2)
   })
 }
 

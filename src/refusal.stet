@@ -32,6 +32,8 @@ pub table Refusal    | reason: Str {
   game_under_way     | "That table's game has begun."
   too_few_players    | "A game needs at least two players. To add one, type: invite NAME easy"
   bad_invite         | "Write it as: invite NAME easy, or: invite NAME hard"
+  bad_dismiss        | "Write it as: dismiss NAME"
+  no_such_computer   | "No computer player has that name."
   bad_resume         | "Write it as: resume TABLE KEY"
   wrong_key          | "No seat at that table has that key."
 }

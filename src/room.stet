@@ -214,6 +214,13 @@ pub fn Room.invite(edit self, edit mail: List<Message>, name: Name, level: Level
   @add_seat(edit mail, Seat { name, occupant: :computer(level) })
 }
 
+pub fn Room.dismiss(edit self, edit mail: List<Message>, name: Str) {
+  if @game is not none { fail Refusal.game_under_way }
+  player = @seats.find_where(seat => seat.is_computer() and seat.name == name)
+    else fail Refusal.no_such_computer
+  @remove_seat(edit mail, player)
+}
+
 fn Room.add_seat(edit self, edit mail: List<Message>, newcomer: Seat) {
   if @game is not none { fail Refusal.game_under_way }
   if @seats.size >= max_players { fail Refusal.table_full }
