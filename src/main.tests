@@ -535,6 +535,49 @@ test "any seated person can invite or dismiss a computer player, between games" 
   })
 }
 
+test "at a full table, the computer player in the latest seat makes way" with scenarios {
+  with_server(() => {
+    _ = join("ann")
+    _ = send("ann", "invite zal hard\ninvite rostam easy\ninvite sam hard")
+    expect send("ann", "invite kay easy") == "Sorry. That table is full.\n"
+    expect send_first("samira", "join yazd samira") == name_taken
+    expect receive("ann") == ""
+
+    expect send_first("bo", "join yazd bo").starts_with("bo sits down.")
+    expect receive("ann").lines() == [
+      "sam leaves. At the table: ann, zal (hard), rostam (easy).",
+      "bo sits down. At the table: ann, zal (hard), rostam (easy), bo.",
+    ]
+
+    _ = join("cy")
+    _ = join("dara")
+    expect send_first("eve", "join yazd eve") == "Sorry. That table is full.\n"
+    expect receive("ann").lines() == [
+      "rostam leaves. At the table: ann, zal (hard), bo.",
+      "cy sits down. At the table: ann, zal (hard), bo, cy.",
+      "zal leaves. At the table: ann, bo, cy.",
+      "dara sits down. At the table: ann, bo, cy, dara.",
+    ]
+  })
+}
+
+test "people who join while computer players are being invited all get a seat" with scenarios {
+  with_server(() => {
+    _ = join("ann")
+    connections = ["ann", "bo", "cy", "dara"]
+    lines = [
+      "invite zal easy\ninvite sam hard\ndismiss zal\ninvite kay hard\ninvite tus easy",
+      "join yazd bo",
+      "join yazd cy",
+      "join yazd dara",
+    ]
+    _ = simulate(only: [], () => tasks.map_index(4, i => send(connections[i], lines[i])))
+    _ = receive("ann")
+    seated = send("ann", "look")
+    expect connections.all(name => seated.contains(name)) and not seated.contains("(")
+  })
+}
+
 test "a game with a computer player pauses, and is kept as it was" with scenarios {
   with_server(() => {
     resume = join_for_resume_line("ann")

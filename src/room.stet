@@ -120,6 +120,13 @@ spec fn has_same_players(before: Room, after: Room) -> Bool {
   }
 }
 
+// All keep their seats when a person joins, except the last computer player at a full table.
+spec fn staying_for_person(seats: [Seat]) -> [Seat] {
+  if seats.size < 4 { return seats }
+  last = seats.find_last_where(seat => seat.occupant is :computer(_)) else return seats
+  seats[..last] + seats[last + 1..]
+}
+
 spec fn is_deserted(room: Room) -> Bool {
   room.game is not none and room.seats.all(seat => seat.client is none)
 }
@@ -194,7 +201,7 @@ pub fn Room.should_close(self, now: MonotonicTime) -> Bool {
 
 pub fn Room.join(edit self, edit mail: List<Message>, client: ClientId, name: Name, key: SeatKey) {
   claim if succeeds {
-    @seats == old @seats + [Seat { name, occupant: :person(key), client }]
+    @seats == staying_for_person(old @seats) + [Seat { name, occupant: :person(key), client }]
   } else {
     self == old self
   }
@@ -221,13 +228,22 @@ pub fn Room.dismiss(edit self, edit mail: List<Message>, name: Str) {
   @remove_seat(edit mail, player)
 }
 
+// At a full table, the computer player in the latest seat makes way for a person.
 fn Room.add_seat(edit self, edit mail: List<Message>, newcomer: Seat) {
   if @game is not none { fail Refusal.game_under_way }
-  if @seats.size >= max_players { fail Refusal.table_full }
+  makes_way: Player? = if @seats.size < max_players {
+    none
+  } else if newcomer.is_computer() {
+    fail Refusal.table_full
+  } else {
+    @seats.find_last_where(seat => seat.is_computer()) else fail Refusal.table_full
+  }
+
   if @seats.any(seat => labels.of_owner(seat.name) == labels.of_owner(newcomer.name)) {
     fail Refusal.name_taken
   }
 
+  if makes_way is some(player) { @remove_seat(edit mail, player) }
   @seats.push(newcomer)
   @tell_all(edit mail, "{newcomer.name} sits down. {@roll_call()}")
 }
