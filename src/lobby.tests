@@ -345,3 +345,28 @@ fn Lobby.check_resume(edit self, edit tx: Tx, edit holder: Holder, is_playing: B
   expect not @clients.any((other, _) => @has_output(other))
   @disconnect(edit tx, client)
 }
+
+test "a table closes with its last person's seat, and its computer players go too" {
+  var lobby = Lobby {}, tx = Tx.for_test()
+  (ann, _) = lobby.seat(edit tx, "ann")
+  lobby.request(edit tx, ann, :invite("zal", :hard))
+  for _ in 0..each(0, 1, 2) {
+    lobby.request(edit tx, ann, :start)
+    for _ in 0..5 { lobby.request(edit tx, ann, :play(:pass)) }
+    expect lobby.take_outbox(ann).text.ends_with("ann, zal (hard). To play again, type: start\n")
+  }
+
+  if each(true, false) { lobby.quit(edit tx, ann) } else { lobby.disconnect(edit tx, ann) }
+  expect lobby.rooms.is_empty()
+}
+
+test "a deserted game with a computer player makes way like any other" {
+  var lobby = Lobby { deserted_limit: 1 }, tx = Tx.for_test()
+  (ann, _) = lobby.seat(edit tx, "ann")
+  lobby.request(edit tx, ann, :invite("zal", :easy))
+  lobby.request(edit tx, ann, :start)
+  lobby.disconnect(edit tx, ann)
+  expect lobby.rooms.keys() == ["yazd"]
+  lobby.start_game(edit tx, "kerman")
+  expect lobby.rooms.keys() == ["kerman"]
+}

@@ -211,3 +211,85 @@ test "an easy player cuts its ponds in order, between a person's moves" {
   expect heard.contains("will be clear.\nzal cuts pond 1, and stacks it on a, b, c.\n")
   expect heard.contains("ann passes.\nzal cuts pond 2, and stacks it on d, e, a.\n")
 }
+
+type Change = person(Player, Step) | invite(Player, Level) | dismiss(Player)
+
+const computer_names: List<Name> = ["zal", "sam", "kay", "tus"]
+
+// Every move is told in a line that begins with its player's name and one of these.
+const verbs = ["fills", "raises", "cuts", "packs", "sells", "passes"]
+
+fn has_computer_moved(mail: [Message]) -> Bool {
+  mail.any(message => computer_names.any(name => {
+    verbs.any(verb => message.text.starts_with("{name} {verb}"))
+  }))
+}
+
+test "however people come and go, computer players only play along" (
+  level: Level,
+  head_start: u8,
+  changes: List<Change>,
+) {
+  var room = Room.new(), now = Clock.monotonic(), mail = List<Message>()
+  opening: List<Change> = [
+    :person(0, :join),
+    :invite(0, level),
+    :person(1, :join),
+    :invite(1, :easy),
+    :person(0, :start),
+  ]
+  for at, change in opening + changes {
+    if at == opening.size { room.play_on(head_start % 64, now) }
+    now += if change is :person(_, :stall) { turn_time } else { 1s }
+    before = copy room
+    mail.clear()
+    _ = match change {
+      :person(who, step) => room.take_step(edit mail, who, step, now)
+      :invite(_, _) if room.seats.is_empty() => {}
+      :invite(which, kind) => room.invite(edit mail, computer_names[which], kind)
+      :dismiss(which) => room.dismiss(edit mail, computer_names[which])
+    } catch _ {}
+
+    people = room.seats.filter(seat => names.has(seat.name))
+    is_deserted = people.all(seat => seat.client is none)
+    is_paused = people.all(seat => seat.is_away)
+    if room.game is some(game) {
+      expect names.has(room.seats[game.turn].name)
+      expect room.should_close(now + 15m) == is_deserted
+      if is_deserted or is_paused { expect room.game == before.game }
+      if has_computer_moved(mail) { expect room.deadline == now + 3m }
+    } else {
+      expect room.should_close(now) == people.is_empty()
+    }
+
+    if before.game is not none {
+      expect room.seats.filter(seat => seat.is_computer())
+        == before.seats.filter(seat => seat.is_computer())
+    }
+  }
+}
+
+test "a computer player makes the same moves against a person as against a computer" {
+  level = each(Level.all)
+  now = Clock.monotonic()
+  heard = [true, false].map(is_person => {
+    var room = Room.new(), mail = List<Message>()
+    room.take_step(edit mail, 0, :join, now)
+    room.invite(edit mail, "zal", level)
+    if is_person {
+      room.take_step(edit mail, 1, :join, now)
+    } else {
+      room.invite(edit mail, "bob", :easy)
+    }
+
+    room.start(edit mail, steady_year(4), now)
+    while room.game is some(game) {
+      client = room.seats[game.turn].client else panic("a person has the turn")
+      room.play(edit mail, client, computer.choose(:easy, game), now)
+    }
+
+    heard_by(0, mail).lines().filter(line => line.starts_with("zal ")).join("\n")
+  })
+
+  expect heard[0].contains("zal sells ") and heard[0] == heard[1]
+}
