@@ -8,6 +8,11 @@ pub type Level = easy | hard
 
 // Returns a move for the player who has the turn.
 pub fn choose(level: Level, current: Game) -> Move {
+  proved require game.is_under_way(current)
+  claim game.is_allowed(current, current.turn, result)
+  claim never panics
+  claim terminates
+
   known = current.as_announced()
   match level {
     :easy => easy.choose(known)

@@ -7,6 +7,11 @@ const usual_depth = 3
 
 // Returns a move for the player who has the turn.
 pub fn choose(current: Game) -> Move {
+  proved require game.is_under_way(current)
+  claim game.is_allowed(current, current.turn, result)
+  claim never panics
+  claim terminates
+
   me = current.turn
   if current.phase is :summer(_) {
     return :sell(current.pit.uncovered(me).first() else panic("a player on turn has ice to sell"))
@@ -34,6 +39,10 @@ pub fn choose(current: Game) -> Move {
 
 // Puts each block in turn on the shortest column, the leftmost if they tie.
 fn shortest_columns(pit: Pit, blocks: Depth) -> List<Size> {
+  proved require not pit.stacks.is_empty()
+  claim result.size == blocks and result.all(column => column < pit.stacks.size)
+  claim never panics
+
   var heights = pit.stacks.map(stack => Int(stack.blocks.size)), columns = List<Size>()
   for _ in 0..blocks {
     column = heights.find_min_by(height => height) else panic("a pit has columns")

@@ -110,6 +110,9 @@ pub fn Game.heat_ahead(self) -> Heat? {
 // Returns the game as its players know it. Only the weather that the board shows is real, and the
 // rest is the same in every game, so even playing on in the copy gives nothing away.
 pub fn Game.as_announced(self) -> Game {
+  claim look_the_same(result, self)
+  claim never panics
+
   var year = weather.usual_year
   if @phase is :winter(day) and @forecast() is some(sky) {
     year.days[day] = Day { ..year.days[day], flow: @year.days[day].flow, sky }

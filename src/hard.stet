@@ -18,14 +18,36 @@ const per_bale = 5
 // Returns a move for the player who has the turn. It plays on in whatever weather `current` has, so
 // that must only be what has been announced.
 pub fn choose(current: Game) -> Move {
+  proved require game.is_under_way(current)
+  claim game.is_allowed(current, current.turn, result)
+  claim never panics
+  claim terminates
+
   moves = options(current)
-  most = moves.map(move => points_for(current, move)).max() else panic("a player can always pass")
-  moves.filter(move => points_for(current, move) == most).max_by(move => final_lead(current, move))
-    else panic("some move has the most points")
+  var most_points = 0
+  for move in moves { most_points = max(most_points, points_for(current, move)) }
+
+  var best = Move.pass, best_lead = Int.min_value()
+  for move in moves {
+    invariant game.is_allowed(current, current.turn, best)
+
+    if points_for(current, move) < most_points { continue }
+    lead = final_lead(current, move)
+    if lead > best_lead {
+      best = move
+      best_lead = lead
+    }
+  }
+
+  best
 }
 
 // Lists the legal moves that it considers.
 fn options(current: Game) -> List<Move> {
+  proved require game.is_under_way(current)
+  claim every move in result { game.is_allowed(current, current.turn, move) }
+  claim never panics
+
   var moves: List<Move> = [:pass]
   if current.phase is :summer(_) {
     for column in current.pit.uncovered(current.turn) { moves.push(:sell(column)) }
@@ -54,6 +76,8 @@ fn options(current: Game) -> List<Move> {
 
 // The blocks go either on one column or side by side.
 fn stackings(blocks: Depth, width: Size) -> List<List<Size>> {
+  claim every way in result { way.size == blocks and way.all(column => column < width) }
+
   var ways = List<List<Size>>()
   for first in 0..width {
     ways.push(List.filled(blocks, first))
@@ -67,6 +91,9 @@ fn stackings(blocks: Depth, width: Size) -> List<List<Size>> {
 
 // Once the last night has fallen, all moves score the same, and so all are played out.
 fn points_for(current: Game, move: Move) -> Int {
+  proved require game.is_allowed(current, current.turn, move)
+  claim never panics
+
   sky = current.forecast() else return 0
   match move {
     :water(pond, depth) => {
@@ -88,8 +115,9 @@ fn expected_points(depth: Depth, shade: Height, sky: Sky) -> Int {
 fn wall_points(current: Game, pond: Size, sky: Sky) -> Int {
   :winter(day) = current.phase else panic("walls are raised in winter")
   shade = current.yard.shade(pond)
+  first = pond - pond % ponds_per_wall
   var points = per_night_shaded * (winter_days - 2 - day)
-  for contents in current.yard.ponds[pond..pond + ponds_per_wall] {
+  for contents in current.yard.ponds[first..first + ponds_per_wall] {
     :water(owner, depth) = contents else continue
     gain = expected_points(depth, shade + 1, sky) - expected_points(depth, shade, sky)
     points += if owner == current.turn { gain } else { -gain / (current.players - 1) }
@@ -101,8 +129,16 @@ fn wall_points(current: Game, pond: Size, sky: Sky) -> Int {
 // How many coins the player would end up ahead of their best rival, if they made this move and then
 // everyone played like an easy player.
 fn final_lead(current: Game, move: Move) -> Int {
+  proved require game.is_playable(current) and game.is_allowed(current, current.turn, move)
+  claim never panics
+  claim terminates
+
   var trial = copy current, next = copy move
   loop {
+    invariant game.is_playable(trial) and game.is_allowed(trial, trial.turn, next)
+    invariant trial.players == current.players
+    decreases game.moves_left(trial)
+
     _ = trial.play(trial.turn, next) catch why { panic("a legal move was refused: {why.name}") }
     if trial.phase is :over { break }
     next = easy.choose(trial)

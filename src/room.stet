@@ -27,6 +27,7 @@ type Occupant = person(key: SeatKey) | computer(level: Level)
 // A person's seat has no client if they were disconnected during the game. The key gets it back.
 // A person is away after they quit or run out of time, and the steward then moves for them.
 type Seat { name: Name, occupant: Occupant, client: ClientId? = none, is_away: Bool = false }
+  claim if @occupant is :computer(_) { @client is none and not @is_away }
 
 fn Seat.is_computer(self) -> Bool { @occupant is :computer(_) }
 
@@ -37,9 +38,11 @@ fn Seat.key(self) -> SeatKey? {
 fn Seat.has_key(self, key: SeatKey) -> Bool { @occupant is :person(own) and own.matches(key) }
 
 // Returns the move that's made for this seat, or none if a person is here to choose it.
-fn Seat.automatic_move(self, game: Game) -> Move? {
-  if @occupant is :computer(level) { return computer.choose(level, game) }
-  if @is_away { game.steward_move() } else { none }
+fn Seat.automatic_move(self, current: Game) -> Move? {
+  proved require game.is_under_way(current)
+
+  if @occupant is :computer(level) { return computer.choose(level, current) }
+  if @is_away { current.steward_move() } else { none }
 }
 
 // During a game, a seat's position is its player's number.
@@ -52,10 +55,8 @@ pub type Room {
   ending: Ending? = none,  // of the game that has just ended, until it's taken
 }
   claim if @game is some(current) { game.is_playable(current) and current.players == @seats.size }
-  // A computer player has no connection, is never away, and never has a table without a person.
-  claim every seat in @seats {
-    if seat.occupant is :computer(_) { seat.client is none and not seat.is_away }
-  }
+  claim @seats.size <= 4
+  // Computer players never have a table to themselves.
   claim @seats.is_empty() or @seats.any(seat => seat.occupant is :person(_))
   // A game only waits for a person who isn't away. While anyone is connected, their clock runs.
   claim every pub method {
@@ -73,7 +74,7 @@ pub type Room {
   }
   // Nobody moves for a person unless they're away, which takes quitting or running out of time.
   claim every pub method except [play, quit, enforce_deadline] {
-    before Game.play(_, mover, _) { is_automatic(old self, mover) }
+    before Room.make_move(_, _, mover, _) { is_automatic(old self, mover) }
   }
   claim every pub method except [quit, enforce_deadline] {
     if waits_fairly(old self) {
@@ -82,7 +83,9 @@ pub type Room {
   }
   // A game only changes by a move, and nobody loses their place in it.
   claim every pub method {
-    if waits_fairly(old self) and old @game is not none { @game == old @game or Game.play called }
+    if waits_fairly(old self) and old @game is not none {
+      @game == old @game or Room.make_move called
+    }
   }
   claim every pub method {
     if old @game is not none and @game is not none { has_same_players(old self, self) }
@@ -95,6 +98,10 @@ pub type Room {
         and (every player in 0..@seats.size { is_away(self, player) == is_away(old self, player) })
         and (not is_deserted(self) or @deserted_since == old @deserted_since)
     }
+  }
+  // No move is made in a game that is left paused. `play` says the same of computer players.
+  claim every pub method except [play] {
+    if waits_fairly(old self) and is_paused(self) { Room.make_move never called }
   }
   claim every pub method {
     if knows_if_deserted(old self) { knows_if_deserted(self) }
@@ -118,6 +125,10 @@ spec fn has_same_players(before: Room, after: Room) -> Bool {
   after.seats.size == before.seats.size and every player, seat in after.seats {
     seat.name == before.seats[player].name and seat.occupant == before.seats[player].occupant
   }
+}
+
+spec fn is_open_to(room: Room, name: Name) -> Bool {
+  room.game is none and room.seats.all(seat => labels.of_owner(seat.name) != labels.of_owner(name))
 }
 
 // All keep their seats when a person joins, except the last computer player at a full table.
@@ -157,6 +168,14 @@ spec fn is_away(room: Room, player: Int) -> Bool {
   room.seats.get(player) is some(seat) and seat.is_away
 }
 
+spec fn has_winter_work(room: Room, player: Int) -> Bool {
+  room.game is some(current)
+    and current.phase is :winter(_)
+    and current.workers.get(player) is some(workers)
+    and workers > 0
+    and not is_automatic(room, player)
+}
+
 spec fn sits_at(room: Room, player: Int, client: ClientId) -> Bool {
   room.seats.get(player) is some(seat) and seat.client == client
 }
@@ -194,12 +213,14 @@ pub fn Room.should_close(self, now: MonotonicTime) -> Bool {
     if result { @seats.all(seat => seat.client is none) }
   }
 
+  claim if @seats.all(seat => seat.occupant is :computer(_)) { result }
   claim if is_deserted(self) and @deserted_since is some(since) { result == (now - since >= 15m) }
 
   @seats.is_empty() or (@deserted_since is some(since) and now - since >= deserted_time)
 }
 
 pub fn Room.join(edit self, edit mail: List<Message>, client: ClientId, name: Name, key: SeatKey) {
+  claim succeeds == (is_open_to(old self, name) and staying_for_person(old @seats).size < 4)
   claim if succeeds {
     @seats == staying_for_person(old @seats) + [Seat { name, occupant: :person(key), client }]
   } else {
@@ -212,6 +233,7 @@ pub fn Room.join(edit self, edit mail: List<Message>, client: ClientId, name: Na
 // Seats a computer player, for a person who is at the table.
 pub fn Room.invite(edit self, edit mail: List<Message>, name: Name, level: Level) {
   require not @seats.is_empty()
+  claim succeeds == (is_open_to(old self, name) and (old @seats).size < 4)
   claim if succeeds {
     @seats == old @seats + [Seat { name, occupant: :computer(level) }]
   } else {
@@ -222,6 +244,17 @@ pub fn Room.invite(edit self, edit mail: List<Message>, name: Name, level: Level
 }
 
 pub fn Room.dismiss(edit self, edit mail: List<Message>, name: Str) {
+  // Nobody else can be dismissed, and least of all a person.
+  claim if succeeds {
+    any player, seat in old @seats {
+      seat.name == name
+        and seat.occupant is :computer(_)
+        and @seats == (old @seats)[..player] + (old @seats)[player + 1..]
+    }
+  } else {
+    self == old self
+  }
+
   if @game is not none { fail Refusal.game_under_way }
   player = @seats.find_where(seat => seat.is_computer() and seat.name == name)
     else fail Refusal.no_such_computer
@@ -230,6 +263,8 @@ pub fn Room.dismiss(edit self, edit mail: List<Message>, name: Str) {
 
 // At a full table, the computer player in the latest seat makes way for a person.
 fn Room.add_seat(edit self, edit mail: List<Message>, newcomer: Seat) {
+  proved require not (@seats.is_empty() and newcomer.is_computer())
+
   if @game is not none { fail Refusal.game_under_way }
   makes_way: Player? = if @seats.size < max_players {
     none
@@ -248,11 +283,17 @@ fn Room.add_seat(edit self, edit mail: List<Message>, newcomer: Seat) {
   @tell_all(edit mail, "{newcomer.name} sits down. {@roll_call()}")
 }
 
-// Computer players leave with the last person, and so the room closes.
 fn Room.remove_seat(edit self, edit mail: List<Message>, player: Player) {
+  proved require @game is none
+
   leaver = @seats.remove(player)
-  if @seats.all(seat => seat.is_computer()) { @seats.clear() }
+  clear_if_no_people(edit @seats)
   @tell_all(edit mail, "{leaver.name} leaves. {@roll_call()}")
+}
+
+// Computer players leave with the last person, and so the room closes.
+fn clear_if_no_people(edit seats: List<Seat>) {
+  if seats.all(seat => seat.is_computer()) { seats.clear() }
 }
 
 pub fn Room.has_key(self, key: SeatKey) -> Bool {
@@ -332,15 +373,19 @@ pub fn Room.play(
   move: Move,
   now: MonotonicTime,
 ) {
-  claim before Game.play(_, mover, made) {
+  claim before Room.make_move(_, _, mover, made) {
     is_automatic(old self, mover) or (sits_at(old self, mover, client) and made == move)
+  }
+
+  claim before Room.make_move(_, _, mover, _) {
+    not (is_computer(old self, mover) and is_paused(old self))
   }
 
   // A legal move is made, and the next player gets a full three minutes.
   claim succeeds
     == (old @game is some(current) and game.is_allowed(current, (old self).seat_of(client), move))
   claim if succeeds {
-    Game.play called and (@deadline is none or @deadline == now + 3m)
+    Room.make_move called and (@deadline is none or @deadline == now + 3m)
   }
 
   claim if fails { self == old self and mail == old mail }
@@ -353,7 +398,7 @@ pub fn Room.is_overdue(self, now: MonotonicTime) -> Bool { @deadline is some(due
 
 pub fn Room.enforce_deadline(edit self, edit mail: List<Message>, now: MonotonicTime) {
   claim gives_a_full_turn(old self, self, now)
-  claim before Game.play(_, mover, _) {
+  claim before Room.make_move(_, _, mover, _) {
     is_automatic(old self, mover) or is_late(old self, mover, now)
   }
 
@@ -381,7 +426,7 @@ pub fn Room.enforce_deadline(edit self, edit mail: List<Message>, now: Monotonic
 }
 
 pub fn Room.quit(edit self, edit mail: List<Message>, client: ClientId, now: MonotonicTime) {
-  claim before Game.play(_, mover, _) {
+  claim before Room.make_move(_, _, mover, _) {
     is_automatic(old self, mover) or sits_at(old self, mover, client)
   }
 
@@ -397,6 +442,7 @@ pub fn Room.quit(edit self, edit mail: List<Message>, client: ClientId, now: Mon
 }
 
 fn Room.mark_away(edit self, edit mail: List<Message>, player: Player, now: MonotonicTime) {
+  require not @seats[player].is_computer()
   claim @game is none or is_away(self, player)
 
   @seats[player].is_away = true
@@ -426,7 +472,13 @@ fn Room.is_everyone_away(self) -> Bool { @seats.all(seat => seat.is_computer() o
 
 fn Room.is_everyone_disconnected(self) -> Bool { @seats.all(seat => seat.client is none) }
 
+// Claims name this and not Game.play, which a hard player also calls to try moves on its own copy.
 fn Room.make_move(edit self, edit mail: List<Message>, player: Player, move: Move) {
+  claim before Game.play(played, mover, made) {
+    played == old @game and mover == player and made == move
+  }
+
+  claim if succeeds { Game.play.calls.size == 1 }
   claim succeeds == (old @game is some(current) and game.is_allowed(current, player, move))
   claim @seats == old @seats and @deadline == old @deadline
   claim if fails { self == old self and mail == old mail }
@@ -449,7 +501,22 @@ fn Room.begin_turn(edit self, edit mail: List<Message>, now: MonotonicTime) {
   claim Room.make_move never failed
   claim terminates
 
-  claim before Game.play(_, mover, _) { is_automatic(old self, mover) }
+  claim before Room.make_move(_, _, mover, _) {
+    is_automatic(old self, mover) and not is_paused(old self)
+  }
+
+  // A computer player makes its own choice, and the steward makes his.
+  claim before Room.make_move(room, _, mover, made) {
+    room.game is some(current)
+      and game.is_under_way(current)
+      and room.seats.get(mover) is some(seat)
+      and made == match seat.occupant {
+        :computer(level) => computer.choose(level, current)
+        :person(_) => current.steward_move()
+      }
+  }
+
+  claim if is_paused(self) { Room.make_move never called }
   claim every player in 0..@seats.size { not is_away(self, player) or is_away(old self, player) }
   claim if old @game is not none { waits_fairly(self) }
   claim @deadline is none or @deadline == now + 3m
@@ -472,6 +539,11 @@ fn Room.begin_turn(edit self, edit mail: List<Message>, now: MonotonicTime) {
       and was.phase is not :over
       and not is_automatic(old self, was.turn) {
     @game == old @game
+  }
+
+  // A day of winter doesn't end while a person who's here has a worker left.
+  claim every player in 0..(old @seats).size {
+    if has_winter_work(old self, player) { has_winter_work(self, player) }
   }
 
   @deadline = none
@@ -503,6 +575,7 @@ fn Room.clear_table(edit self, edit mail: List<Message>) {
   @game = none
   @last_shown = :over
   @seats.retain(seat => seat.is_computer() or seat.client is not none)
+  clear_if_no_people(edit @seats)
   for edit seat in @seats { seat.is_away = false }
   @tell_all(edit mail, "{@roll_call()} To play again, type: start")
 }

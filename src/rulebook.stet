@@ -238,6 +238,8 @@ pub spec fn is_playable(game: Game) -> Bool {
   (game.phase is :over or has_move(game, game.turn)) and are_coins_bounded(game)
 }
 
+pub spec fn is_under_way(game: Game) -> Bool { is_playable(game) and game.phase is not :over }
+
 // No game lasts longer than this, since a round has at most 12 workers.
 pub spec fn moves_left(game: Game) -> Int { 13 * (11 - round_of(game)) + game.workers.sum() }
 
@@ -317,7 +319,7 @@ spec fn night_report(evening: [Pond], morning: [Pond]) -> [Batch] {
   earlier + [Batch { pond, owner, depth, has_frozen: morning.get(at) is not some(:dry) }]
 }
 
-// This and frost_tonight are for secrecy.stet.
+// This and the next two are for secrecy.stet.
 pub spec fn differ_only_in_frost(one: Game, other: Game) -> Bool {
   one == Game { ..other, year: one.year }
     and one.year.heats == other.year.heats
@@ -329,4 +331,13 @@ pub spec fn differ_only_in_frost(one: Game, other: Game) -> Bool {
 
 pub spec fn frost_tonight(game: Game) -> Frost? {
   if game.phase is :winter(day) and day < 4 { game.year.days[day].frost } else { none }
+}
+
+// Two games that stand the same, with the same sky forecast for tonight or the same heat ahead.
+// Today's supply is in the yard. All the rest of their weather may differ.
+pub spec fn look_the_same(one: Game, other: Game) -> Bool {
+  one == Game { ..other, year: one.year } and match one.phase {
+    :winter(day) => day == 4 or one.year.days[day].sky == other.year.days[day].sky
+    else => heat_after(one) == heat_after(other)
+  }
 }

@@ -3,6 +3,7 @@
 // If Game gets another public method, or another module turns a Game into text, add it here.
 import ./board
 import ./command { Name }
+import ./computer { Level }
 import ./game { Event, Game, Move, differ_only_in_frost }
 import ./narration
 import ./players { Player }
@@ -15,6 +16,14 @@ pub proof fn questions_keep_the_secret(one: Game, other: Game) {
   claim one.heat_ahead() == other.heat_ahead()
   claim one.leaders() == other.leaders()
   claim one.steward_move() == other.steward_move()
+  claim one.as_announced() == other.as_announced()
+}
+
+// A computer player's move depends on no frost, sky, supply or heat that's still to be announced.
+pub proof fn computers_know_no_more(one: Game, other: Game, level: Level) {
+  require game.look_the_same(one, other) and game.is_under_way(one) and game.is_under_way(other)
+
+  claim computer.choose(level, one) == computer.choose(level, other)
 }
 
 pub proof fn text_keeps_the_secret(one: Game, other: Game, names: [Name], event: Event) {
