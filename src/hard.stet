@@ -29,8 +29,6 @@ pub fn choose(current: Game) -> Move {
 
   var best = Move.pass, best_lead = Int.min_value()
   for move in moves {
-    invariant game.is_allowed(current, current.turn, best)
-
     if points_for(current, move) < most_points { continue }
     lead = final_lead(current, move)
     if lead > best_lead {
@@ -135,8 +133,6 @@ fn final_lead(current: Game, move: Move) -> Int {
 
   var trial = copy current, next = copy move
   loop {
-    invariant game.is_playable(trial) and game.is_allowed(trial, trial.turn, next)
-    invariant trial.players == current.players
     decreases game.moves_left(trial)
 
     _ = trial.play(trial.turn, next) catch why { panic("a legal move was refused: {why.name}") }

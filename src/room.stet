@@ -444,6 +444,7 @@ pub fn Room.quit(edit self, edit mail: List<Message>, client: ClientId, now: Mon
 fn Room.mark_away(edit self, edit mail: List<Message>, player: Player, now: MonotonicTime) {
   require not @seats[player].is_computer()
   claim @game is none or is_away(self, player)
+  claim before Room.make_move(_, _, mover, _) { is_automatic(old self, mover) or mover == player }
 
   @seats[player].is_away = true
   @tell_all(edit mail, "The steward moves for {@seats[player].name} until they type: look")
@@ -479,6 +480,10 @@ fn Room.make_move(edit self, edit mail: List<Message>, player: Player, move: Mov
   }
 
   claim if succeeds { Game.play.calls.size == 1 }
+  claim every other in 0..@seats.size {
+    if other != player and has_winter_work(old self, other) { has_winter_work(self, other) }
+  }
+
   claim succeeds == (old @game is some(current) and game.is_allowed(current, player, move))
   claim @seats == old @seats and @deadline == old @deadline
   claim if fails { self == old self and mail == old mail }
