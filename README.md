@@ -34,6 +34,29 @@ table has no password or host, so give yours a name that's hard to guess. There'
 address, so a flood of abandoned or finished games can push out a deserted game or a result before
 its 15 minutes are up.
 
+## Playing alone
+Invite a computer player, or up to three:
+
+    join yazd ann
+    invite zal easy
+    start
+
+`invite NAME hard` seats a stronger one, and `dismiss NAME` removes one. Both work between games.
+If a person joins a full table, the computer player in the latest seat makes way.
+
+An easy player follows a few fixed habits. A hard one picks its winter work by the odds of freezing,
+and decides where to stack and when to sell by playing each choice out in average weather. These
+are its outright wins in the drawn years of src/computer.tests. It expects its rivals to play like
+easy ones, so it may do less well against you.
+
+| A hard player against | Wins |
+|-|-|
+| one easy player, from the first seat | 924 of 1,000 (92%) |
+| one easy player, from the second seat | 976 of 1,000 (98%) |
+| three easy players, 250 years in each seat | 875 of 1,000 (88%) |
+
+Three hard players took at most 5 ms to answer a move, over the 200 games of test/computers.stet.
+
 ## What's proved
 These hold for every move of every game. The claims are on `Game` in src/game.stet, in the terms of
 src/rulebook.stet.
@@ -56,18 +79,29 @@ src/rulebook.stet.
 - **The frost** (src/secrecy.stet). Two games that differ only in their frosts have the same board,
   prompt, narration, refusals and events, until a night falls whose frost differs.
 
+These hold for both kinds of computer player, in src/computer.stet and src/secrecy.stet.
+- Whenever it has the turn, it chooses a legal move, without panicking or thinking for ever.
+- It chooses the same move in two games that stand the same and have the same forecast or heat
+  ahead, whatever frosts, skies, supplies and heats are still to come.
+
 These hold for a table, in src/room.stet, given the right connection and the right time.
-- A move is made for a player only if their own connection sent it, or they're away. They're only
+- A move is made for a person only if their own connection sent it, or they're away. They're only
   marked away if they quit or their time runs out.
-- Unless everyone is away, a game waits only for a player who isn't, and while anyone is connected
-  their clock runs. Every turn starts with three minutes, and nothing that anyone does adds to a
-  running clock.
+- Unless every person is away, a game waits only for a person who isn't, and while anyone is
+  connected their clock runs. Every turn starts with three minutes, and nothing that anyone does
+  adds to a running clock.
 - A game that everyone is cut off from stays as they left it. It's due to close 15 minutes after the
   last one went, and no table is due to close while anyone is connected to it.
-- The steward's moves are never refused, and he always stops.
+- The steward and each computer player make their own choice of move, for their own seat. Their
+  moves are never refused, and they always stop.
+- A computer player is never away, and never moves in a paused or deserted game. The last person
+  takes any computer players with them, which leaves the table due to close.
+- `join` and `invite` succeed just when there's no game, no clash of names and a seat to be had. A
+  refused one changes nothing. Only the last computer player at a full table makes way, and only for
+  a person. `dismiss` can only remove the computer player that it names.
 - A game is left as it is unless a move is made, and keeps the same players in the same seats.
 - A key resumes the seat that has that key and no other, and a wrong one changes nothing.
-- Whenever a game leaves the table, it leaves a result that has the keys of just its players.
+- Whenever a game leaves the table, it leaves a result that has the keys of just its people.
 
 These hold for the results, in src/results.stet and `Lobby.resume`.
 - Of the results that were added, a key finds just the last that it played in, with that table's
@@ -82,9 +116,9 @@ The compiler also refuses to print a seat's key once it's stored (src/seat_key.s
 - They take the markets' prices and buyers from the table in src/market.stet, and the weather as it
   was rolled. Those are only tested.
 - They end at the events and the game's state. That the words and the board say the same is only
-  tested. Code outside the rules isn't proved free of panics, and a claim about a table's state
-  covers the calls that return. A panic there is caught at run time, and its change is undone.
-  If that change was a disconnection, the seat stays taken.
+  tested. Code outside the rules and the computer players isn't proved free of panics, and a claim
+  about a table's state covers the calls that return. A panic there is caught at run time, and its
+  change is undone. If that change was a disconnection, the seat stays taken.
 - The frost's proof covers the functions that src/secrecy.stet names, and says nothing of timing. A
   table's own messages are only tested, by playing two games whose frosts differ.
 - Results are found by a key's SHA-256 digest, and it's assumed that no two keys share one.
@@ -96,7 +130,8 @@ The compiler also refuses to print a seat's key once it's stored (src/seat_key.s
 - Reading commands, and passing each to the right table with the right connection.
 - That the clock is looked at, opening and closing tables, and slow or silent clients. Players leave
   at every move of a whole game, and come and go at random. No game waits for one who has quit.
-- That a table keeps a game until its last move, and makes the steward's own choice of move for him.
+- That a table keeps a game until its last move, and its computer players for the next game.
+- An easy player's habits, and how well and how quickly a hard one plays.
 - That each result is handed from its table to src/results.stet, that its words are those the table
   heard, and when `resume` shows it. Those are compared with a model, as players come and go.
 - test/run.stet plays fifty games at once against the built server. test/flood.stet finishes 10,001,
@@ -104,6 +139,7 @@ The compiler also refuses to print a seat's key once it's stored (src/seat_key.s
 
 ## The code
 In src/, `weather`, `yard`, `pit`, `market` and `game` are the rules, and do no input or output.
+`computer` asks `easy` or `hard` for a move, and shows them only what has been announced.
 `command`, `board`, `narration` and `help` are the text. `room` is one table of players, `lobby`
 holds all of them, `talk` serves a connection, and `timekeeper` enforces the time limits.
 `results` remembers how games ended, and `seat_key` guards the keys. `rulebook` and `secrecy` are
