@@ -445,6 +445,7 @@ fn Room.mark_away(edit self, edit mail: List<Message>, player: Player, now: Mono
   require not @seats[player].is_computer()
   claim @game is none or is_away(self, player)
   claim before Room.make_move(_, _, mover, _) { is_automatic(old self, mover) or mover == player }
+  claim if is_paused(self) { Room.make_move never called }
 
   @seats[player].is_away = true
   @tell_all(edit mail, "The steward moves for {@seats[player].name} until they type: look")
