@@ -1,12 +1,13 @@
 # Notes
 
 ## Open questions
-None.
+- Is it right that `undo` is refused once a night has fallen since my move? The ticket for `undo` makes no such exception, but I'd play the day's end again knowing its frost, against rule 5. So the rule was kept.
+- Should `undo` also be refused once a market has opened since my move? By then I've seen the heat that follows that market. No rule forbids that, so it's allowed, as the ticket says.
 
 ## What must always hold
 1. We never draw more water than the channel supplied, and no ice comes from anywhere else.
 2. My block melts by its exposed sides, whoever owns it or its neighbors.
-3. A block is sold only when nothing is on top of it, only by its owner, and only once.
+3. A block is sold only when nothing is on top of it, only by its owner, and only once. A sale that's taken back doesn't count, and its coins go back too.
 4. Nobody moves for me while I'm playing, or out of turn, and a move that's refused costs me nothing.
 5. Nobody knows the night's frost before it falls.
 6. A player who leaves, stalls or stops reading can't hold up my game for good.
@@ -16,6 +17,8 @@ None.
 10. A computer player knows no more than I do. Its move never depends on a frost, sky, supply or heat that hasn't yet been announced.
 11. A computer player only makes legal moves, in its own turn and for itself, and never holds up my game.
 12. No computer player moves in a paused or deserted game, and no table stays open for computer players alone.
+13. After `undo`, the board is exactly as it was before my move, with its water, blocks, workers, buyers and coins.
+14. Nobody can take back another person's move.
 
 ## Other rules that a player would notice
 The game's own rules are what the `rules` command prints (src/help.stet). Besides those:
@@ -34,6 +37,11 @@ The game's own rules are what the `rules` command prints (src/help.stet). Beside
   - In winter, an easy one does the first of these that it can. It cuts its lowest-numbered frozen pond, putting each block on the shortest column, the leftmost if they tie. It fills the lowest-numbered dry pond 3 deep, or with what's left. It raises the wall over the lowest-numbered pond that holds its own water and whose wall isn't finished. It passes.
   - In summer, an easy one sells its leftmost uncovered block.
   - A hard one weighs the odds of freezing, uses walls and straw, and sometimes holds ice. It has to win outright 75% of games against one easy player, from either seat, and 40% against three. Three of them answer a person's move within a tenth of a second.
+- `undo` takes back the latest move that I typed, even a `pass`, and any that computer players have made since. I can type it whoever has the turn. Everyone is told, and shown the board as `look` shows it, and I get a full three minutes.
+  - It's too late once another person has moved, even if they take that back, once the steward has moved for anyone, or once a night has fallen. A move that ends the game can't be taken back, since no game is then under way.
+  - Refused lines, `look` and resuming don't make it too late. But coming back to a paused game lets the steward move for anyone else who is away and has the turn, and that does.
+  - The move that's made instead is final, whether I make it or the steward does, and a second `undo` reaches no further back. My later moves can be taken back as usual.
+  - A refused `undo` leaves the game and its clock alone, though like any command for the table it brings me back if I'm away.
 - A player who is cut off during a game keeps their seat, and their clock runs as usual. One who types `quit` is replaced by the steward at once. Until the game ends, either can `resume` with the key that they got on joining, which closes any older connection to that seat.
 - A person's seat is gone once they're disconnected and no game is under way. Computer players stay seated for the next game, until the last person's seat is gone and the table closes.
 - For 15 minutes after a game ends, `resume` with the key of any of its players shows its result, from "== The game is over" to the line that names the winner. Asking doesn't extend that time, and a key that has finished several games shows only the last.
