@@ -26,6 +26,7 @@ pub type Request =
   | start
   | look
   | play(Move)
+  | undo
   | invite(name: Name, level: Level)
   | dismiss(name: Text)
 
@@ -44,6 +45,7 @@ pub fn parse(line: [u8]) -> Command? {
     ["quit"] => :quit
     ["start"] => :at_table(:start)
     ["look"] => :at_table(:look)
+    ["undo"] => :at_table(:undo)
     ["invite", name, word] if Level.from_name(word) is some(level) => {
       :at_table(:invite(parse_name(name), level))
     }

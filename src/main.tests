@@ -640,6 +640,149 @@ test "a computer player is in the result, and leaves with the last person" with 
   })
 }
 
+const nothing_to_undo: Str = "Sorry. You have no move that can be taken back.\n"
+const ann_takes_back: Str = "ann takes back a move.\n"
+
+// Returns what `look` shows, without anything that had arrived before it.
+fn look(connection: Str) -> Text {
+  _ = receive(connection)
+  send(connection, "look")
+}
+
+test "a move can be taken back, and everyone is shown the board as it was" with scenarios {
+  with_server(() => {
+    _ = start_with_keys()
+    (hers, his) = (look("ann"), look("bo"))
+    expect hers.starts_with("\nDay 1 of 5.") and hers.count(": dry") == 4
+    expect [6, 8, 10].any(supply => hers.contains("Channel: {supply} of {supply} measures"))
+    expect hers.contains("Workers: ann 3, bo 3\nYour turn, ann.\n")
+    expect his.ends_with("Workers: ann 3, bo 3\nWaiting for ann.\n")
+
+    _ = send("ann", "water 1 4")
+    _ = receive("bo")
+    expect send("ann", "undo") == ann_takes_back + hers
+    expect receive("bo") == ann_takes_back + his
+    expect send("bo", "wall 1") == "Sorry. It isn't your turn.\n"
+  })
+}
+
+test "the second try is final, and later moves can be taken back" with scenarios {
+  with_server(() => {
+    _ = start_with_keys()
+    _ = send("ann", "water 1 4\nundo")
+    expect send("ann", "undo") == nothing_to_undo
+    _ = send("ann", "water 4 1")
+    expect send("ann", "undo") == nothing_to_undo
+
+    _ = send("bo", "wall 1")
+    board = look("ann")
+    _ = send("ann", "wall 3")
+    expect send("ann", "undo") == ann_takes_back + board
+    expect board.contains("[#.]  1: dry") and board.contains("[..]  3: dry")
+    expect board.contains("4: ann water ~ ") and board.contains("Workers: ann 2, bo 2\n")
+  })
+}
+
+test "nobody takes back another's move, or their own once another has moved" with scenarios {
+  with_server(() => {
+    _ = start_with_keys()
+    _ = send("ann", "wall 1")
+    board = look("bo")
+    expect send("bo", "undo") == nothing_to_undo and receive("ann") == ""
+    _ = send("bo", "wall 3")
+    _ = receive("ann")
+    expect send("ann", "undo") == nothing_to_undo and receive("bo") == ""
+
+    expect send("bo", "undo") == "bo takes back a move.\n{board}"
+    expect board.contains("[#.]  1: dry") and board.contains("[..]  3: dry")
+    expect receive("ann").ends_with("Workers: ann 2, bo 3\nWaiting for bo.\n")
+    expect send("ann", "undo") == nothing_to_undo and receive("bo") == ""
+  })
+}
+
+test "a pass can be taken back after refusals and resuming, for a full turn" with scenarios {
+  with_server(() => {
+    (resume, _) = start_with_keys()
+    _ = send("ann", "pass")
+    passed = checkpoint()
+    expect send("ann", "wall 1") == "Sorry. It isn't your turn.\n"
+    expect send("ann", "undo 2") == "Sorry. That isn't a command. For a list, type: help\n"
+    close("ann")
+    _ = send("again", resume)
+    wait(170s - Duration.from_ms(checkpoint().at - passed.at))
+    expect send("again", "undo").contains("Workers: ann 3, bo 3\nYour turn, ann.")
+
+    wait(170s)
+    expect send("again", "wall 1").starts_with("ann raises the wall over pond 1")
+    wait(177s)
+    expect receive("again") == ""
+    wait(3s)
+    expect receive("again").starts_with("bo has run out of time.\n")
+  })
+}
+
+test "a computer player's moves are taken back with the person's" with scenarios {
+  with_server(() => {
+    _ = send("ann", "join yazd ann\ninvite zal easy\nstart")
+    board = look("ann")
+    expect send("ann", "wall 1").contains("zal fills pond 1 to depth 3.\n")
+    expect send("ann", "undo") == ann_takes_back + board
+    expect board.count(": dry") == 4 and board.count("[..]") == 2
+    expect board.contains("Workers: ann 3, zal 3\n")
+    expect send("ann", "water 1 2").contains("zal fills pond 2 to depth 3.\n")
+    expect send("ann", "undo") == nothing_to_undo
+  })
+}
+
+// Each moves in turn, as in "ann wall 1".
+fn play_all(moves: [Str]) {
+  for named in moves {
+    (name, move) = named.cut(' ')
+    expect not send(name, move else panic("a move follows the name")).contains("Sorry.")
+  }
+}
+
+test "a sale can be taken back, with its block, its buyer and its coins" with scenarios {
+  with_server(() => {
+    _ = start_with_keys()
+    play_all(["ann wall 1", "bo water 2 1", "ann water 1 1", "bo pass", "ann pass"])
+    play_all(["bo cut 2 b", "ann cut 1 a", "bo pass", "ann pass"])
+    play_all(["ann pass", "bo pass", "bo pass", "ann pass", "ann pass", "bo pass"])
+    board = look("bo")
+    expect send("bo", "sell b").starts_with("bo sells 30 kg from column b for 60 coins.\n")
+    expect send("bo", "undo") == "bo takes back a move.\n{board}"
+    expect board.starts_with("\nEarly May: 2 buyers") and board.contains("|[ann30][bo 30]  ")
+    expect board.contains("Coins: ann 0, bo 0\n")
+  })
+}
+
+test "it's too late to take back a move once the steward has moved" with scenarios {
+  with_server(() => {
+    _ = start_with_keys()
+    _ = send("bo", "quit")
+    expect send("ann", "wall 1").contains("bo passes.\n")
+    expect send("ann", "undo") == nothing_to_undo
+    _ = send("ann", "wall 1")
+    shown = send("ann", "undo")
+    expect shown.starts_with(ann_takes_back) and shown.contains("[#.]  1: dry")
+    expect shown.contains("Workers: ann 2, bo 0\n")
+  })
+}
+
+test "taking back a move needs a seat, a game and a move" with scenarios {
+  with_server(() => {
+    expect send_first("cy", "undo") == "Sorry. Take a seat first: join TABLE NAME\n"
+    _ = join("ann")
+    expect send("ann", "undo") == "Sorry. No game is under way.\n"
+    _ = join("bo")
+    _ = send("ann", "start")
+    wait(170s)
+    expect send("ann", "undo") == nothing_to_undo
+    wait(10s)
+    expect receive("ann").starts_with("ann has run out of time.\n")
+  })
+}
+
 test "a shutdown tells the players, and doesn't wait for them" with scenarios {
   with_server(() => {
     _ = join("ann")

@@ -45,10 +45,15 @@ fn Seat.automatic_move(self, current: Game) -> Move? {
   if @is_away { current.steward_move() } else { none }
 }
 
+// What has become of the last move that a person made. The player who had the turn in `before` is
+// the one who typed it.
+type LastMove = final | revocable(before: Game) | taken_back
+
 // During a game, a seat's position is its player's number.
 pub type Room {
   seats: List<Seat> = [],
   game: Game? = none,
+  last_move: LastMove = :final,
   last_shown: Phase = :over,
   deadline: MonotonicTime? = none,  // for this turn, or none if there's no game or it's paused
   pub readonly deserted_since: MonotonicTime? = none,
@@ -390,8 +395,28 @@ pub fn Room.play(
 
   claim if fails { self == old self and mail == old mail }
 
+  before = @game else fail Refusal.no_game
+  is_second_try = @last_move is :taken_back
   @make_move(edit mail, @seat_of(client), move)
+  if not is_second_try { @last_move = :revocable(before) }
   @begin_turn(edit mail, now)
+}
+
+// Takes back the client's last move, and any that computer players have made since.
+pub fn Room.undo(edit self, edit mail: List<Message>, client: ClientId, now: MonotonicTime) {
+  require not @seats[@seat_of(client)].is_away
+
+  if @game is none { fail Refusal.no_game }
+  player = @seat_of(client)
+  :revocable(before) = @last_move else fail Refusal.nothing_to_undo
+  if before.turn != player { fail Refusal.nothing_to_undo }
+
+  @game = before
+  @last_move = :taken_back
+  @deadline = now + turn_time
+  @tell_all(edit mail, "{@seats[player].name} takes back a move.")
+  @last_shown = :over  // Everyone is shown the board, as when a round begins.
+  @show_turn(edit mail)
 }
 
 pub fn Room.is_overdue(self, now: MonotonicTime) -> Bool { @deadline is some(due) and now >= due }
@@ -498,6 +523,9 @@ fn Room.make_move(edit self, edit mail: List<Message>, player: Player, move: Mov
   }
 
   @game = game
+
+  // Only a computer player's move can be taken back along with an earlier one.
+  if not @seats[player].is_computer() { @last_move = :final }
 }
 
 // Lets the steward and the computer players move until a person who's here has the turn, and starts
@@ -579,6 +607,7 @@ fn Room.begin_turn(edit self, edit mail: List<Message>, now: MonotonicTime) {
 
 fn Room.clear_table(edit self, edit mail: List<Message>) {
   @game = none
+  @last_move = :final
   @last_shown = :over
   @seats.retain(seat => seat.is_computer() or seat.client is not none)
   clear_if_no_people(edit @seats)
