@@ -769,6 +769,22 @@ test "it's too late to take back a move once the steward has moved" with scenari
   })
 }
 
+test "a move can't be taken back once the night's frost is known" with scenarios {
+  with_server(() => {
+    _ = join("ann")
+    if each(true, false) {
+      _ = send("ann", "invite zal easy\nstart")
+    } else {
+      _ = join("bo")
+      play_all(["ann start", "ann water 1 4", "bo pass"])
+    }
+
+    expect send("ann", "pass").contains("Night falls")
+    board = look("ann")
+    expect send("ann", "undo") == nothing_to_undo and look("ann") == board
+  })
+}
+
 test "taking back a move needs a seat, a game and a move" with scenarios {
   with_server(() => {
     expect send_first("cy", "undo") == "Sorry. Take a seat first: join TABLE NAME\n"

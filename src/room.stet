@@ -406,10 +406,10 @@ pub fn Room.play(
 pub fn Room.undo(edit self, edit mail: List<Message>, client: ClientId, now: MonotonicTime) {
   require not @seats[@seat_of(client)].is_away
 
-  if @game is none { fail Refusal.no_game }
+  current = @game else fail Refusal.no_game
   player = @seat_of(client)
   :revocable(before) = @last_move else fail Refusal.nothing_to_undo
-  if before.turn != player { fail Refusal.nothing_to_undo }
+  if before.turn != player or has_night_fallen(before, current) { fail Refusal.nothing_to_undo }
 
   @game = before
   @last_move = :taken_back
@@ -417,6 +417,12 @@ pub fn Room.undo(edit self, edit mail: List<Message>, client: ClientId, now: Mon
   @tell_all(edit mail, "{@seats[player].name} takes back a move.")
   @last_shown = :over  // Everyone is shown the board, as when a round begins.
   @show_turn(edit mail)
+}
+
+// Going back past a night would let everyone play that day knowing its frost. The last day of
+// winter has no forecast, and no frost follows it.
+fn has_night_fallen(before: Game, current: Game) -> Bool {
+  before.forecast() is not none and current.phase != before.phase
 }
 
 pub fn Room.is_overdue(self, now: MonotonicTime) -> Bool { @deadline is some(due) and now >= due }

@@ -293,3 +293,27 @@ test "a computer player makes the same moves against a person as against a compu
 
   expect heard[0].contains("zal sells ") and heard[0] == heard[1]
 }
+
+test "any move of a game can be taken back, unless it brings a night or the end" {
+  var now = Clock.monotonic(), mail = List<Message>()
+  var room = room_after(each(0..whole_game), now)
+  before = copy room.game else panic("a game is under way")
+  client = ClientId(before.turn)
+  room.play(edit mail, client, busy_move(before), now)
+  heard = heard_by(0, mail)
+  if heard.contains("The game is over") {
+    expect room.undo(edit mail, client, now) fails :no_game
+    room.start(edit mail, steady_year(6), now)
+    expect room.undo(edit mail, client, now) fails :nothing_to_undo
+  } else if heard.contains("Night falls") {
+    expect room.undo(edit mail, client, now) fails :nothing_to_undo
+  } else {
+    room.undo(edit mail, client, now)
+    expect room.game == before
+
+    // The same move is told in the same way, with the board for all if it opens a market again.
+    var again = List<Message>()
+    room.play(edit again, client, busy_move(before), now)
+    expect again == mail[..again.size] and heard_by(0, again) == heard
+  }
+}
