@@ -100,7 +100,7 @@ LoadedDice is Random {
   }
 }
 
-type Step = join | start | look | pass | stall | quit | reconnect | guess
+type Step = join | start | look | pass | undo | stall | quit | reconnect | guess
 type Who = ann | bob | cy
 
 // Returns all that bob and cy are told. Ann has to join second, and her key is made of `byte`.
@@ -130,12 +130,13 @@ fn Lobby.take_step(
   step: Step,
   key: SeatKey,
 ) {
-  if step is :start | :look | :pass { @mark_present(edit tx, client) }  // as talk.run_line does
+  if step is :start | :look | :pass | :undo { @mark_present(edit tx, client) }  // as talk does
   match step {
     :join => @join(edit tx, client, "yazd", Name(who.name))
     :start => @request(edit tx, client, :start)
     :look => @request(edit tx, client, :look)
     :pass => @request(edit tx, client, :play(:pass))
+    :undo => @request(edit tx, client, :undo)
     :stall => {
       _ = tasks.sleep(3m)
       @enforce_time_limits(edit tx, "yazd")

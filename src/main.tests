@@ -785,6 +785,50 @@ test "a move can't be taken back once the night's frost is known" with scenarios
   })
 }
 
+test "taking back a move brings a player back, and can't be repeated for time" with scenarios {
+  with_server(() => {
+    _ = send("ann", "join yazd ann\ninvite zal hard\nstart")
+    board = look("ann")
+    _ = send("ann", "wall 1")
+    wait(3m)
+    expect receive("ann").ends_with("Everyone is away, so the game is paused.\n")
+    heard = send("ann", "undo")
+    expect heard.starts_with("ann is back.\n") and heard.ends_with(ann_takes_back + board)
+
+    wait(170s)
+    expect send("ann", "undo") == nothing_to_undo
+    wait(10s)
+    expect receive("ann").starts_with("ann has run out of time.\n")
+    expect send("ann", "undo") == "ann is back.\n{board}{nothing_to_undo}"
+  })
+}
+
+test "if the steward makes the second try, the next move can be taken back" with scenarios {
+  with_server(() => {
+    _ = start_with_keys()
+    _ = send("ann", "wall 1\nundo")
+    wait(3m + 1s)  // The clock is looked at once a second.
+    expect send("ann", "undo").ends_with("ann is back.\n{nothing_to_undo}")
+    play_all(["bo pass", "bo pass", "ann wall 1"])
+    expect send("ann", "undo").starts_with(ann_takes_back)
+  })
+}
+
+test "of a move and the taking back of the one before it, only the first counts" with scenarios {
+  with_server(() => {
+    _ = start_with_keys()
+    _ = send("ann", "wall 1")
+    connections = ["ann", "bo"]
+    lines = ["undo", "wall 3"]
+    replies = simulate(only: [], () => tasks.map_index(2, i => send(connections[i], lines[i])))
+    is_taken_back = replies[0].contains(ann_takes_back)
+    expect replies[0].contains(nothing_to_undo) != is_taken_back
+    expect replies[1].contains("Sorry. It isn't your turn.") == is_taken_back
+    workers = if is_taken_back { "ann 3, bo 3" } else { "ann 2, bo 2" }
+    expect look("ann").contains("Workers: {workers}\nYour turn, ann.")
+  })
+}
+
 test "taking back a move needs a seat, a game and a move" with scenarios {
   with_server(() => {
     expect send_first("cy", "undo") == "Sorry. Take a seat first: join TABLE NAME\n"

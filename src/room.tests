@@ -1,7 +1,7 @@
 import ./fixtures { busy_move, steady_year }
 import ./weather { Frost }
 
-type Step = join | start | move | pass | disconnect | resume | quit | look | stall
+type Step = join | start | move | pass | disconnect | resume | quit | look | stall | undo
 
 const names: List<Name> = ["ann", "bob", "cy", "dara"]
 
@@ -30,6 +30,10 @@ fn Room.take_step(
       @mark_present(edit mail, client, now)
       move: Move = if step is :move and @game is some(game) { busy_move(game) } else { :pass }
       @play(edit mail, client, move, now)
+    }
+    :undo if is_seated => {
+      @mark_present(edit mail, client, now)
+      @undo(edit mail, client, now)
     }
     else => {}
   }
@@ -153,7 +157,8 @@ const probes: List<Move> = [
 ]
 
 // Plays a game until a night falls, and returns all that was said before it. Before each move,
-// every player looks, and finds out what would come of other moves, leaving and coming back.
+// every player looks, and finds out what would come of other moves, taking one back, leaving and
+// coming back.
 fn said_before_night(night: Int, year: Year, now: MonotonicTime) -> List<Text> {
   var room = Room.new(), mail = List<Message>(), said = List<Text>()
   for who in 0..3 { room.take_step(edit mail, who, :join, now) }
@@ -168,6 +173,7 @@ fn said_before_night(night: Int, year: Year, now: MonotonicTime) -> List<Text> {
       }
 
       var trial = copy room, replies = List<Message>()
+      trial.take_step(edit replies, who, :undo, now) catch why { said.push(why.reason) }
       for step in [Step.quit, :disconnect, :resume] {
         trial.take_step(edit replies, who, step, now)
       }
@@ -315,5 +321,77 @@ test "any move of a game can be taken back, unless it brings a night or the end"
     var again = List<Message>()
     room.play(edit again, client, busy_move(before), now)
     expect again == mail[..again.size] and heard_by(0, again) == heard
+  }
+}
+
+// A plain model of `undo`, which keeps all that has happened in a game and reads it backwards.
+type Happened = typed(by: Player, before: Game) | steward(Player) | took_back(Player) | night
+
+fn game_to_restore(history: [Happened], who: Player) -> Game? {
+  some(:typed(typist, before)) = history.last() else return none
+  is_second_try = history.get(history.size - 2) == :took_back(who)
+  if typist == who and not is_second_try { before } else { none }
+}
+
+// Adds what a listener heard to the history. `typed` is the move that was typed, if there was one.
+fn note_news(edit history: List<Happened>, heard: Str, typed: Happened?) {
+  var untold = typed
+  for line in heard.lines() {
+    if line.starts_with("== Night falls") { history.push(:night) }
+    for who, name in names {
+      if line == "{name} takes back a move." { history.push(:took_back(who)) }
+      if verbs.any(verb => line.starts_with("{name} {verb}")) {
+        history.push(untold.take() else :steward(who))
+      }
+    }
+  }
+}
+
+// A step is taken by the player who has the turn, by the last to type a move, or by anyone.
+type Action = move_on | take_back | by_anyone(Player, Step)
+
+test "whatever happens in a game, just the moves that the model allows are taken back" (
+  people: Player,
+  has_computer: Bool,
+  head_start: MoveCount,
+  actions: List<Action>,
+) {
+  var room = Room.new(), now = Clock.monotonic(), mail = List<Message>()
+  for who in 0..=people { room.take_step(edit mail, who, :join, now) }
+  if people == 0 or (has_computer and people < 3) { room.invite(edit mail, "zal", :easy) }
+  room.take_step(edit mail, 0, :start, now)
+
+  var history = List<Happened>(), typist: Player = 0
+  for action in List.filled(head_start * (people + 1) / 4, Action.move_on) + actions {
+    turn = room.game?.turn else return
+    (who, step) = match action {
+      :move_on => (turn, Step.move)
+      :take_back => (typist, Step.undo)
+      :by_anyone(anyone, any_step) => (anyone, any_step)
+    }
+
+    // Coming back is a step of its own, since it can let the steward move.
+    now += if step is :stall { turn_time } else { 1s }
+    steps: List<Step> = if step is :move | :pass | :undo { [:look, step] } else { [step] }
+    for next in steps {
+      before = copy room
+      game = before.game else return
+      is_connected = room.seats.any(seat => seat.client == ClientId(who))
+      mail.clear()
+      _ = room.take_step(edit mail, who, next, now) catch _ {}
+
+      if next is :undo and is_connected {
+        if game_to_restore(history, who) is some(restored) {
+          expect room.game == restored and room.deadline == now + 3m and room.seats == before.seats
+        } else {
+          expect room == before and mail.is_empty()
+        }
+      }
+
+      listener = mail.first()?.to else continue
+      typed: Happened? = if next is :move | :pass { :typed(who, game) } else { none }
+      if typed is not none { typist = who }
+      note_news(edit history, heard_by(Int(listener), mail), typed)
+    }
   }
 }
