@@ -26,6 +26,12 @@ Each player connects with any line-by-line client, such as `nc 127.0.0.1 9000`, 
 Each block shows its owner and its kilograms, and each `*` is a bale of straw. Here ann might play
 `water 2 4` behind the wall, `wall 2` or `straw b`. In summer it's `sell c` or `pass`.
 
+`undo` takes back your latest move, even a `pass`, along with any that computer players have made
+since. You can type it whoever has the turn, and you get a full three minutes for one second try,
+which is final. It's too late once another person has moved, even if they take that back, once the
+steward has moved for anyone, or once the game has ended. It's also too late once a night has
+fallen, since you then know its frost.
+
 Joining gives you a `resume TABLE KEY` line. It gets your seat back if you're cut off, and for 15
 minutes after your game ends, it shows the result.
 

@@ -18,6 +18,7 @@ pub const commands: Str = """
   straw COLUMN        pack a column with a bale of straw   straw c
   sell COLUMN         sell your block from the top         sell c
   pass                give up the rest of this round
+  undo                take back your latest move
   look                show the board
   resume TABLE KEY    get your seat back after being cut off,
                       or see how your last game ended
@@ -55,6 +56,10 @@ pub const rules: Str = """
   loses (5 - the column's bales) x the heat in kg, and the heat is 1 to 3.
   Ice in the heart of the pit keeps whole, but someone has to dig it out.
   What's unsold at the end is worth nothing.
+
+  `undo` takes back your latest move, and any that computer players have made
+  since. It's too late once another person or the steward has moved, a night has
+  fallen or the game has ended. The move that you make instead is final.
 
   A turn may take three minutes. If yours runs out, the steward moves for you
   until you type `look`: he passes in winter, and sells what he can in summer.

@@ -53,6 +53,7 @@ test "the rules and the commands can be read without a seat, on 80 columns" with
     expect text.contains("A pond freezes if") and text.contains("water POND DEPTH")
     expect text.contains("invite NAME easy") and text.contains("dismiss NAME")
     expect text.contains("or see how your last game ended")
+    expect text.contains("\nundo  ") and text.contains("`undo` takes back your latest move")
     expect text.lines().all(line => line.size <= 80)
   })
 }
