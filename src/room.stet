@@ -61,6 +61,14 @@ pub type Room {
 }
   claim if @game is some(current) { game.is_playable(current) and current.players == @seats.size }
   claim @seats.size <= 4
+  claim if @game is none { @last_move is :final }
+  // Only an earlier position of the game that's under way can be gone back to.
+  claim if @last_move is :revocable(before) {
+    @game is some(current)
+      and game.is_under_way(before)
+      and before.players == current.players
+      and game.moves_left(before) > game.moves_left(current)
+  }
   // Computer players never have a table to themselves.
   claim @seats.is_empty() or @seats.any(seat => seat.occupant is :person(_))
   // A game only waits for a person who isn't away. While anyone is connected, their clock runs.
@@ -68,10 +76,10 @@ pub type Room {
     if waits_fairly(old self) { waits_fairly(self) }
   }
   // Coming, going and looking neither add time to a turn nor take any away.
-  claim every pub method except [start, play, quit, enforce_deadline] {
+  claim every pub method except [start, play, undo, quit, enforce_deadline] {
     old @deadline is none or @deadline == old @deadline
   }
-  // Nor does anything else: a running clock is only set again once a move has been made.
+  // Nor does anything else: a running clock is only set again once the game has changed.
   claim every pub method {
     if @game == old @game and old @deadline is not none {
       @deadline is none or @deadline == old @deadline
@@ -86,14 +94,30 @@ pub type Room {
       every player in 0..@seats.size { not is_away(self, player) or is_away(old self, player) }
     }
   }
-  // A game only changes by a move, and nobody loses their place in it.
-  claim every pub method {
+  // A game only changes by a move or by taking one back, and nobody loses their place in it.
+  claim every pub method except [undo] {
     if waits_fairly(old self) and old @game is not none {
       @game == old @game or Room.make_move called
     }
   }
   claim every pub method {
     if old @game is not none and @game is not none { has_same_players(old self, self) }
+  }
+  // Only the steward's move, or a person's, makes it too late to take one back.
+  claim every pub method except [play, undo] {
+    if @game is not none {
+      @last_move == if has_moved_for_person(old self) { :final } else { old @last_move }
+    }
+  }
+  // Each `undo` lowers this limit and nothing raises it, so they can't keep a game going for ever.
+  claim every pub method {
+    if old @game is not none { undos_left(self) <= undos_left(old self) }
+  }
+  // A night that has fallen, and shown its frost, is never still to come.
+  claim every pub method {
+    if old @game is some(was) and @game is some(current) {
+      nights_fallen(current) >= nights_fallen(was)
+    }
   }
   // A game that everyone is cut off from stays as they left it, and the wait for them is timed from
   // when the last one went.
@@ -190,6 +214,25 @@ spec fn is_late(room: Room, player: Int, now: MonotonicTime) -> Bool {
     and current.turn == player
     and room.deadline is some(due)
     and now >= due
+}
+
+spec fn nights_fallen(current: Game) -> Int {
+  if current.phase is :winter(day) { day } else { 4 }
+}
+
+// A limit on how many more moves can be taken back in this game.
+spec fn undos_left(room: Room) -> Int {
+  current = room.game else return 0
+  match room.last_move {
+    :final => game.moves_left(current) + 1
+    :revocable(before) => game.moves_left(before) + 1
+    :taken_back => game.moves_left(current)
+  }
+}
+
+// Whether this call has made a move for a person, whether they typed it or the steward chose it.
+spec fn has_moved_for_person(room: Room) -> Bool {
+  any Room.make_move(_, _, mover, _) returned _ { not is_computer(room, mover) }
 }
 
 spec fn waits_fairly(room: Room) -> Bool {
@@ -393,6 +436,14 @@ pub fn Room.play(
     Room.make_move called and (@deadline is none or @deadline == now + 3m)
   }
 
+  // This move can then be taken back, unless it's a second try or the steward has moved after it.
+  // No earlier one can.
+  claim if succeeds and @last_move is :revocable(before) { before == old @game }
+  claim if succeeds and @game is not none and not is_away(old self, (old self).seat_of(client)) {
+    has_steward_moved = any Room.make_move(_, _, mover, _) returned _ { is_away(old self, mover) }
+    (@last_move is :revocable(_)) == not (old @last_move is :taken_back or has_steward_moved)
+  }
+
   claim if fails { self == old self and mail == old mail }
 
   before = @game else fail Refusal.no_game
@@ -405,6 +456,24 @@ pub fn Room.play(
 // Takes back the client's last move, and any that computer players have made since.
 pub fn Room.undo(edit self, edit mail: List<Message>, client: ClientId, now: MonotonicTime) {
   require not @seats[@seat_of(client)].is_away
+  claim succeeds
+    == (old @game is some(current)
+      and old @last_move is :revocable(before)
+      and before.turn == (old self).seat_of(client)
+      and nights_fallen(before) == nights_fallen(current))
+
+  // The game is just as it was when this client had the turn, and they get one second try.
+  claim if succeeds {
+    old @last_move is :revocable(before)
+      and @game == before
+      and sits_at(old self, before.turn, client)
+      and @seats == old @seats
+      and @last_move is :taken_back
+      and @deadline == now + 3m
+      and undos_left(self) < undos_left(old self)
+  }
+
+  claim if fails { self == old self and mail == old mail }
 
   current = @game else fail Refusal.no_game
   player = @seat_of(client)
@@ -520,7 +589,11 @@ fn Room.make_move(edit self, edit mail: List<Message>, player: Player, move: Mov
   claim @seats == old @seats and @deadline == old @deadline
   claim if fails { self == old self and mail == old mail }
   claim if succeeds {
-    @game is some(now) and old @game is some(was) and game.moves_left(now) < game.moves_left(was)
+    @game is some(now)
+      and old @game is some(was)
+      and game.moves_left(now) < game.moves_left(was)
+      and nights_fallen(now) >= nights_fallen(was)
+      and @last_move == if is_computer(old self, player) { old @last_move } else { :final }
   }
 
   var game = @game else fail Refusal.no_game
@@ -569,6 +642,8 @@ fn Room.begin_turn(edit self, edit mail: List<Message>, now: MonotonicTime) {
       and @seats == old @seats
       and old @game is some(was)
       and game.moves_left(current) <= game.moves_left(was)
+      and nights_fallen(current) >= nights_fallen(was)
+      and @last_move == if has_moved_for_person(old self) { :final } else { old @last_move }
   } else {
     @ending is some(ending)
       and is_for_players_of(old self, ending)
@@ -581,6 +656,8 @@ fn Room.begin_turn(edit self, edit mail: List<Message>, now: MonotonicTime) {
     @game == old @game
   }
 
+  claim undos_left(self) <= undos_left(old self)
+
   // A day of winter doesn't end while a person who's here has a worker left.
   claim every player in 0..(old @seats).size {
     if has_winter_work(old self, player) { has_winter_work(self, player) }
@@ -589,6 +666,7 @@ fn Room.begin_turn(edit self, edit mail: List<Message>, now: MonotonicTime) {
   @deadline = none
   loop {
     decreases if @game is some(current) { game.moves_left(current) } else { 0 }
+    invariant @last_move == if has_moved_for_person(old self) { :final } else { old @last_move }
 
     game = @game else panic("there are only turns in a game")
     if game.phase is :over {
