@@ -166,6 +166,7 @@ pub fn Lobby.request(edit self, edit tx: Tx, client: ClientId, request: Request)
     :start => room.start(edit mail, new_year(), now)
     :look => room.look(edit mail, client)
     :play(move) => room.play(edit mail, client, move, now)
+    // allow(slow-guard): It looks through four seats at most.
     :undo => room.undo(edit mail, client, now)
     :invite(name, level) => room.invite(edit mail, name, level)
     :dismiss(name) => room.dismiss(edit mail, name)

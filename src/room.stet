@@ -453,7 +453,8 @@ pub fn Room.play(
   @begin_turn(edit mail, now)
 }
 
-// Takes back the client's last move, and any that computer players have made since.
+// Takes back the client's last move, and any that computer players have made since. Call
+// `mark_present` first, or the turn could go back to a player who is away.
 pub fn Room.undo(edit self, edit mail: List<Message>, client: ClientId, now: MonotonicTime) {
   require not @seats[@seat_of(client)].is_away
   claim succeeds
