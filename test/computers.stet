@@ -22,9 +22,10 @@ fn main() {
   var slowest = List<Duration>()
   for _ in 0..games {
     var times: List<Duration> = [ask(socket, "start", "| pass\n")]
+    for line in ["water 1 4", "undo"] { times.push(ask(socket, line, "| pass\n")) }
     for _ in 0..4 { times.push(ask(socket, "pass", "| pass\n")) }
     times.push(ask(socket, "pass", "To play again, type: start\n"))
-    slowest.push(times.max() else panic("there are six"))
+    slowest.push(times.max() else panic("there are eight"))
   }
 
   // Other scripts run beside this one, so a few answers may have waited for the processor.
