@@ -64,8 +64,8 @@ easy ones, so it may do less well against you.
 Three hard players took at most 5 ms to answer a move, over the 200 games of test/computers.stet.
 
 ## What's proved
-These hold for every move of every game. The claims are on `Game` in src/game.stet, in the terms of
-src/rulebook.stet.
+These hold for every move of every game, as if one that's taken back had never been made. The claims
+are on `Game` in src/game.stet, in the terms of src/rulebook.stet.
 - **Water.** A day's supply is the weather's, and comes once. The water in the ponds and what's left
   in the channel always add up to it, so no more can be drawn than was supplied.
 - **Ice.** Overnight, a pond's water becomes as much ice or drains, by the formula in `rules`.
@@ -94,8 +94,8 @@ These hold for a table, in src/room.stet, given the right connection and the rig
 - A move is made for a person only if their own connection sent it, or they're away. They're only
   marked away if they quit or their time runs out.
 - Unless every person is away, a game waits only for a person who isn't, and while anyone is
-  connected their clock runs. Every turn starts with three minutes, and nothing that anyone does
-  adds to a running clock.
+  connected their clock runs. Every turn starts with three minutes, and nothing adds to a running
+  clock unless a move is made or taken back.
 - A game that everyone is cut off from stays as they left it. It's due to close 15 minutes after the
   last one went, and no table is due to close while anyone is connected to it.
 - The steward and each computer player make their own choice of move, for their own seat. Their
@@ -105,7 +105,12 @@ These hold for a table, in src/room.stet, given the right connection and the rig
 - `join` and `invite` succeed just when there's no game, no clash of names and a seat to be had. A
   refused one changes nothing. Only the last computer player at a full table makes way, and only for
   a person. `dismiss` can only remove the computer player that it names.
-- A game is left as it is unless a move is made, and keeps the same players in the same seats.
+- A game is left as it is unless a move is made or taken back, and keeps the same players in the
+  same seats.
+- `undo` puts the game back exactly as it was before the last move that a person typed, and only for
+  that person. It succeeds just when that move wasn't a second try, the steward hasn't moved since,
+  no night has fallen since and the game is still under way. A refused one changes nothing.
+- Nothing takes a game back past a night, and only a limited number of its moves can be taken back.
 - A key resumes the seat that has that key and no other, and a wrong one changes nothing.
 - Whenever a game leaves the table, it leaves a result that has the keys of just its people.
 
@@ -136,6 +141,7 @@ The compiler also refuses to print a seat's key once it's stored (src/seat_key.s
 - Reading commands, and passing each to the right table with the right connection.
 - That the clock is looked at, opening and closing tables, and slow or silent clients. Players leave
   at every move of a whole game, and come and go at random. No game waits for one who has quit.
+- What `undo` tells and shows the table, and that it brings back a player who is away.
 - That a table keeps a game until its last move, and its computer players for the next game.
 - An easy player's habits, and how well and how quickly a hard one plays.
 - That each result is handed from its table to src/results.stet, that its words are those the table
