@@ -81,55 +81,64 @@ are on `Game` in src/game.stet, in the terms of src/rulebook.stet.
   changes nothing. The turn goes to the next player who can move, and a round ends when nobody can.
   No move panics, and a game ends after a limited number of moves.
 - **Winning.** The winners are just the players who have the most coins.
-- **News.** The events that a move reports are what happened.
-- **The frost** (src/secrecy.stet). Two games that differ only in their frosts have the same board,
-  prompt, narration, refusals and events, until a night falls whose frost differs.
+- **News.** The facts that are reported of each move, night, market and melt are what happened.
+- **The frost** (src/secrecy.stet). Two games that differ only in their frosts show the same boards,
+  prompts, news and refusals, until a night falls whose frost differs.
 
 These hold for both kinds of computer player, in src/computer.stet and src/secrecy.stet.
 - Whenever it has the turn, it chooses a legal move, without panicking or thinking for ever.
 - It chooses the same move in two games that stand the same and have the same forecast or heat
   ahead, whatever frosts, skies, supplies and heats are still to come.
 
-These hold for a table, in src/room.stet, given the right connection and the right time.
+These hold for a table, in src/room.stet, if it's told the right connection and the right time. A
+person is *away* after they quit or run out of time, and the *steward* then moves for them. A game
+is *paused* if every person is away, and *deserted* if none is connected.
 - A move is made for a person only if their own connection sent it, or they're away. They're only
   marked away if they quit or their time runs out.
-- Unless every person is away, a game waits only for a person who isn't, and while anyone is
-  connected their clock runs. Every turn starts with three minutes, and nothing adds to a running
-  clock unless a move is made or taken back.
-- A game that everyone is cut off from stays as they left it. It's due to close 15 minutes after the
-  last one went, and no table is due to close while anyone is connected to it.
+- Unless it's paused, a game only waits for a person who isn't away. Their clock runs while anyone
+  is connected. Every turn starts with three minutes, and nothing adds to a running clock unless a
+  move is made or taken back.
+- A game doesn't change while it's deserted. It's due to close 15 minutes after the last person
+  went, and no table is due to close while anyone is connected to it.
 - The steward and each computer player make their own choice of move, for their own seat. Their
-  moves are never refused, and they always stop.
-- A computer player is never away, and never moves in a paused or deserted game. The last person
-  takes any computer players with them, which leaves the table due to close.
+  moves are never refused, and they never go on moving for ever.
+- A computer player is never away, and never moves in a paused or deserted game. Computer players
+  leave when the last person's seat is gone, and the table is then due to close.
 - `join` and `invite` succeed just when there's no game, no clash of names and a seat to be had. A
   refused one changes nothing. Only the last computer player at a full table makes way, and only for
   a person. `dismiss` can only remove the computer player that it names.
 - A game is left as it is unless a move is made or taken back, and keeps the same players in the
   same seats.
 - `undo` puts the game back exactly as it was before the last move that a person typed, and only for
-  that person. It succeeds just when that move wasn't a second try, the steward hasn't moved since,
-  no night has fallen since and the game is still under way. A refused one changes nothing.
-- Nothing takes a game back past a night, and only a limited number of its moves can be taken back.
+  that person. It's refused if that move was a second try, or if the steward has moved, a night has
+  fallen or the game has ended since. A refused one changes nothing. That it works in all other
+  cases is only tested.
+- Nothing takes a game back past a night, and `undo` can't keep a game going for ever.
 - A key resumes the seat that has that key and no other, and a wrong one changes nothing.
-- Whenever a game leaves the table, it leaves a result that has the keys of just its people.
+- A game that's played to its end leaves a result for just the people who played it.
 
 These hold for the results, in src/results.stet and `Lobby.resume`.
-- Of the results that were added, a key finds just the last that it played in, with that table's
-  name and for 15 minutes. It's lost sooner only by making way, when the limit's worth of later
-  games have ended.
+- Of the stored results, a key finds only that of its own last game. It finds it for 15 minutes,
+  given the table's name, unless so many later games have ended that there's no room for it.
 - Resuming with a key that has no seat at the table gets no seat, changes no table and no result,
   and tells nobody else anything.
 
 The compiler also refuses to print a seat's key once it's stored (src/seat_key.stet).
 
 ## Where the proofs stop
-- They take the markets' prices and buyers from the table in src/market.stet, and the weather as it
-  was rolled. Those are only tested.
-- They end at the events and the game's state. That the words and the board say the same is only
-  tested. Code outside the rules and the computer players isn't proved free of panics, and a claim
-  about a table's state covers the calls that return. A panic there is caught at run time, and its
-  change is undone. If that change was a disconnection, the seat stays taken.
+- "A refused one changes nothing" leaves out coming back. If you're away, a move, `undo` or any
+  other command for the table first brings you back, even if it's then refused. That restarts a
+  paused game, and so does `resume`. The steward may then move for someone else who is away, which
+  makes it too late for your `undo`.
+- It isn't proved that a turn which ran out in a deserted game gets three more minutes when someone
+  resumes. It can be lost if they resume within a second of its running out (see REVIEWS.md).
+- The proofs take the markets' prices and buyers from the table in src/market.stet, and the weather
+  as it was rolled. Those are only tested.
+- They cover the game and the facts that it reports. Putting those into words, and drawing the
+  board, is only tested.
+- Code outside the rules and the computer players isn't proved free of panics, and a claim about a
+  table's state covers the calls that return. A panic there is caught at run time, and its change is
+  undone. If that change was a disconnection, the seat stays taken.
 - The frost's proof covers the functions that src/secrecy.stet names, and says nothing of timing. A
   table's own messages are only tested, by playing two games whose frosts differ.
 - Results are found by a key's SHA-256 digest, and it's assumed that no two keys share one.
