@@ -844,6 +844,57 @@ test "taking back a move needs a seat, a game and a move" with scenarios {
   })
 }
 
+const moved_on: Str = "Sorry. The game has moved on while you were away.\n"
+
+// Lets ann and bo both run out of time.
+fn wait_for_pause() {
+  wait(7m)
+  for name in ["ann", "bo"] {
+    expect receive(name).ends_with("Everyone is away, so the game is paused.\n")
+  }
+}
+
+test "a move isn't played if the game moves on as it brings its player back" with scenarios {
+  with_server(() => {
+    _ = start_with_keys()
+    wait_for_pause()
+    heard = send("ann", each("pass", "wall 1", "sell a"))
+    expect heard.starts_with("ann is back.\nbo passes.\n\n== Night falls")
+    expect not receive("bo").contains("Sorry.")
+
+    board = look("ann")
+    expect heard.ends_with(".\nbo passes.\n{board}{moved_on}")
+    expect board.starts_with("\nDay 2 of 5.")
+    expect board.contains("Workers: ann 3, bo 0\nYour turn, ann.")
+    expect send("ann", "wall 1").contains("Workers: ann 2, bo 0\n")
+  })
+}
+
+test "a move that brings its player back is judged as usual if nobody else moves" with scenarios {
+  with_server(() => {
+    _ = start_with_keys()
+    wait_for_pause()
+    if each(true, false) {
+      expect send("bo", "sell a").ends_with("| pass\nSorry. Nobody buys ice in winter.\n")
+    }
+
+    expect not send("bo", "wall 1").contains("Sorry.")
+    board = look("bo")
+    expect board.starts_with("\nDay 1 of 5.") and board.contains("Workers: ann 0, bo 2\n")
+  })
+}
+
+test "a game has moved on even if coming back ends it, and its result is kept" with scenarios {
+  with_server(() => {
+    (resume, _) = start_with_keys()
+    for _ in 0..2 { play_all(["ann pass", "bo pass", "bo pass", "ann pass"]) }
+    wait_for_pause()
+    invitation = "At the table: ann, bo. To play again, type: start\n"
+    expect send("ann", "pass") == "ann is back.\nbo passes.\n\n{shared_win}{invitation}{moved_on}"
+    expect send_first("again", resume).starts_with(shared_win)
+  })
+}
+
 test "a shutdown tells the players, and doesn't wait for them" with scenarios {
   with_server(() => {
     _ = join("ann")
