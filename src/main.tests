@@ -895,6 +895,52 @@ test "a game has moved on even if coming back ends it, and its result is kept" w
   })
 }
 
+// Returns who made each of the moves that were heard.
+fn movers_in(heard: Str) -> List<Text> {
+  var movers = List<Text>()
+  for line in heard.lines() {
+    [name, verb, ..] = line.words().list() else continue
+    if verb is "fills" | "raises" | "cuts" | "packs" | "sells" | "passes." { movers.push(name) }
+  }
+
+  movers
+}
+
+type Person = ann | bo
+
+table Attempt | line: Str {
+  pass        | "pass"
+  water       | "water 1 1"
+  wall        | "wall 1"
+  cut         | "cut 1 a"
+  straw       | "straw a"
+  sell        | "sell a"
+}
+
+// Each move is typed once this many turns have run out. Two are enough to pause the game.
+type Stalls = Int where 0 <= it <= 2
+type Attempts = List<(Stalls, Person, Attempt)> where it.size <= 12
+
+test "however long its player was away, a move is played before any other or not at all" (
+  has_computer: Bool,
+  attempts: Attempts,
+) with scenarios {
+  with_server(() => {
+    for person in Person.all { _ = join(person.name) }
+    if has_computer { _ = send("ann", "invite zal easy") }
+    _ = send("ann", "start")
+    for (stalls, typist, attempt) in attempts {
+      wait(181s * stalls)
+      for person in Person.all { expect not receive(person.name).contains("Sorry.") }
+      heard = send(typist.name, attempt.line)
+      movers = movers_in(heard)
+      is_overtaken = movers.first() is some(first) and first != typist.name
+      expect heard.ends_with(moved_on) == is_overtaken
+      expect movers.has(typist.name) != heard.contains("Sorry.")
+    }
+  })
+}
+
 test "a shutdown tells the players, and doesn't wait for them" with scenarios {
   with_server(() => {
     _ = join("ann")
