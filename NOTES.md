@@ -19,6 +19,7 @@
 12. No computer player moves in a paused or deserted game, and no table stays open for computer players alone.
 13. After `undo`, the board is exactly as it was before my move, with its water, blocks, workers, buyers and coins.
 14. Nobody can take back another person's move.
+15. My move is only ever played on the board as it stood when the move arrived.
 
 ## Other rules that a player would notice
 The game's own rules are what the `rules` command prints (src/help.stet). Besides those:
@@ -51,6 +52,8 @@ The game's own rules are what the `rules` command prints (src/help.stet). Beside
 - A key is wrong if it has neither a seat nor a result at the table that's named. A deserted game that is closed unfinished has no result.
 - Only the last 10,000 games to end have their results kept. A result doesn't hold its table open or block its name.
 - If every person is away, the game pauses.
+- A move that I type while I'm away brings me back. If that lets the steward or a computer player move, mine isn't played, legal or not. I'm told what happened, and then I alone get "Sorry. The game has moved on while you were away.", even if the game has now ended.
+- A move arrives when the server reads its line. Lines that are sent together are read one by one, each after the last has taken effect.
 - If every person is disconnected, the game is kept as it is for 15 minutes. A turn that runs out meanwhile isn't lost: it gets three more minutes when anyone resumes.
 - One who types `quit` is away first and disconnected after. So unless that pauses the game, the steward and the computer players move until another person has the turn, even one who is cut off.
 - Anyone who is connected can open a table. If 10,000 deserted games are being kept, that closes the one that has been deserted longest.

@@ -35,6 +35,9 @@ fallen, since you then know its frost.
 Joining gives you a `resume TABLE KEY` line. It gets your seat back if you're cut off, and for 15
 minutes after your game ends, it shows the result.
 
+If your three minutes run out, the steward moves for you until you're back. `look` brings you back,
+and so does a move. But if your return lets anyone else move first, your move isn't played.
+
 Games and results are kept in memory, and end with the server. The connection isn't encrypted. A
 table has no password or host, so give yours a name that's hard to guess. There's no quota for an
 address, so a flood of abandoned or finished games can push out a deserted game or a result before
@@ -150,6 +153,7 @@ The compiler also refuses to print a seat's key once it's stored (src/seat_key.s
 - Reading commands, and passing each to the right table with the right connection.
 - That the clock is looked at, opening and closing tables, and slow or silent clients. Players leave
   at every move of a whole game, and come and go at random. No game waits for one who has quit.
+- That a move is refused if its player's return lets anyone else move first.
 - What `undo` tells and shows the table, and that it brings back a player who is away.
 - That a table keeps a game until its last move, and its computer players for the next game.
 - An easy player's habits, and how well and how quickly a hard one plays.

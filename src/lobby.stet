@@ -145,8 +145,9 @@ pub fn Lobby.enforce_time_limits(edit self, edit tx: Tx, room_name: Name) {
 
 pub fn Lobby.has_seat(self, client: ClientId) -> Bool { @clients.at(client).room is not none }
 
-pub fn Lobby.mark_present(edit self, edit tx: Tx, client: ClientId) {
-  room_name = @clients.at(client).room else return
+// Returns whether the client's coming back let the steward or a computer player move.
+pub fn Lobby.mark_present(edit self, edit tx: Tx, client: ClientId) -> ignorable Bool {
+  room_name = @clients.at(client).room else return false
   now = Clock.monotonic()
   @change_room(edit tx, room_name, (room, mail) => room.mark_present(edit mail, client, now))
 }

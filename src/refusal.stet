@@ -20,6 +20,7 @@ pub table Refusal    | reason: Str {
   wrong_column_count | "Name one column for each block, or one for all of them."
   no_game            | "No game is under way."
   not_your_turn      | "It isn't your turn."
+  moved_on           | "The game has moved on while you were away."
   nothing_to_undo    | "You have no move that can be taken back."
   not_summer         | "Nobody buys ice in winter."
   not_winter         | "That is winter work. In summer you can sell or pass."

@@ -554,19 +554,23 @@ fn Room.mark_away(edit self, edit mail: List<Message>, player: Player, now: Mono
 }
 
 // Gives a player who was away their moves back. This adds no time to a turn that's running.
+// Returns whether it let the steward or a computer player move.
 pub fn Room.mark_present(
   edit self,
   edit mail: List<Message>,
   client: ClientId,
   now: MonotonicTime,
-) {
+) -> ignorable Bool {
   claim not is_away(self, (old self).seat_of(client))
   claim gives_a_full_turn(old self, self, now)
+  claim if waits_fairly(old self) { result == (Room.make_move called) }
 
   player = @seat_of(client)
-  if not replace(edit @seats[player].is_away, false) { return }
+  if not replace(edit @seats[player].is_away, false) { return false }
   @tell_all(edit mail, "{@seats[player].name} is back.")
+  before = @game
   if @deadline is none { @begin_turn(edit mail, now) }
+  @game != before
 }
 
 pub fn Room.take_ending(edit self) -> Ending? { @ending.take() }
@@ -655,6 +659,10 @@ fn Room.begin_turn(edit self, edit mail: List<Message>, now: MonotonicTime) {
       and was.phase is not :over
       and not is_automatic(old self, was.turn) {
     @game == old @game
+  }
+
+  claim if old @game is some(was) and was.phase is not :over {
+    (@game != old @game) == (Room.make_move called)
   }
 
   claim undos_left(self) <= undos_left(old self)

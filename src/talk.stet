@@ -55,8 +55,10 @@ fn run_line(client: ClientId, line: [u8]) {
   parsed = command.parse(line) else return
 
   // This is a change of its own, so that a player is back even if their request is refused.
-  if parsed is :at_table(_) {
-    shared_state.change(Shared, (state, tx) => state.mark_present(edit tx, client))
+  // Nothing waits between the two changes, so no other task can move the game on.
+  if parsed is :at_table(request) {
+    has_moved_on = shared_state.change(Shared, (state, tx) => state.mark_present(edit tx, client))
+    if has_moved_on and request is :play(_) { fail Refusal.moved_on }
   }
 
   shared_state.change(Shared, (state, tx) => match parsed {
