@@ -81,6 +81,24 @@ test "half an hour of silence ends a connection, unless it has a seat" with scen
   })
 }
 
+test "silence in the middle of a line only ends a connection that has no seat" with scenarios {
+  with_server(() => {
+    _ = send("ann", "join yazd ann\ninvite zal easy")
+    _ = write_bytes("ann", "sta", 1s)
+    _ = write_bytes("reader", "jo", 1s)
+    wait(29m + 50s)
+    expect receive("reader") == ""
+    wait(10s)
+    reply = write_bytes("reader", "", 1s)
+    expect reply.bytes() == "You were silent for too long.\n"
+    expect reply.is_closed()
+
+    wait(1m)
+    expect receive("ann") == ""
+    expect send("ann", "rt").starts_with("\n== Winter begins.")
+  })
+}
+
 test "of six players who join at once, four get a seat" with scenarios {
   with_server(() => {
     replies = simulate(only: [], () => tasks.map_index(6, i => join("p{i}")))
