@@ -959,6 +959,55 @@ test "however long its player was away, a move is played before any other or not
   })
 }
 
+type Seated = waiting | playing | resumed
+type Fragment = List<u8> where it.size <= 256
+
+test "whatever part of a line a player has sent, silence never costs their seat" (
+  seated: Seated,
+  fragment: Fragment,
+) with scenarios {
+  with_server(() => {
+    resume = join_for_resume_line("ann")
+    if seated is not :waiting { _ = send("ann", "invite zal easy\nstart") }
+    if seated is :resumed {
+      close("ann")
+      _ = send("ann", resume)
+    }
+
+    _ = write_bytes("ann", fragment.filter(byte => byte != '\n'), 1s)
+    wait(48h, jumps: 10)
+    expect not write_bytes("ann", "", 1s).is_closed()
+    _ = send("ann", "")
+    expect send("ann", "join yazd ann") == "Sorry. You already have a seat.\n"
+  })
+}
+
+// Serves as main does, but is full with one connection.
+fn serve_one() -> u8 {
+  with Shared = lobby.new() {
+    has_listened = listener.serve(
+      "127.0.0.1",
+      8090,
+      listener.Options { ..talk.options, max_connections: 1 },
+      _ => {},
+      connection => talk.handle_connection(edit connection),
+      talk.send_goodbye,
+    )
+    if has_listened { 0 } else { 1 }
+  }
+}
+
+test "a full server doesn't give a silent player's place to a newcomer" with scenarios {
+  scenarios.run(serve_one, () => {
+    (begun, rest) = each(("", "look"), ("lo", "ok"))
+    _ = join("ann")
+    _ = write_bytes("ann", begun, 1s)
+    wait(31m)
+    expect write_bytes("bo", "", 10s).bytes() == "The server is full.\n"
+    expect send("ann", rest) == "At the table: ann.\n"
+  })
+}
+
 test "a shutdown tells the players, and doesn't wait for them" with scenarios {
   with_server(() => {
     _ = join("ann")
