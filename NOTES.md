@@ -20,6 +20,7 @@
 13. After `undo`, the board is exactly as it was before my move, with its water, blocks, workers, buyers and coins.
 14. Nobody can take back another person's move.
 15. My move is only ever played on the board as it stood when the move arrived.
+16. Silence never costs me my seat, even in the middle of a line.
 
 ## Other rules that a player would notice
 The game's own rules are what the `rules` command prints (src/help.stet). Besides those:

@@ -153,6 +153,7 @@ The compiler also refuses to print a seat's key once it's stored (src/seat_key.s
 - Reading commands, and passing each to the right table with the right connection.
 - That the clock is looked at, opening and closing tables, and slow or silent clients. Players leave
   at every move of a whole game, and come and go at random. No game waits for one who has quit.
+- That silence never costs a seat, even in the middle of a line or on a full server.
 - That a move is refused if its player's return lets anyone else move first.
 - What `undo` tells and shows the table, and that it brings back a player who is away.
 - That a table keeps a game until its last move, and its computer players for the next game.

@@ -13,7 +13,6 @@ const max_line_size = 256
 
 pub const options: listener.Options = listener.Options {
   idle_timeout: 30m,  // for a client without a seat, who may be reading the rules
-  read_timeout: 30m,
   shutdown_timeout: 4s,
   files_per_connection: 0,
   memory_per_connection: 160 << 10,  // A full outbox, another that's being sent, and a room.
@@ -36,6 +35,7 @@ pub fn handle_connection(edit connection: listener.Connection) {
     if outbox.is_last { return }
 
     // A player may wait long for friends or a turn. TCP keepalive drops a dead connection.
+    // As long as no read_timeout is set, this also covers silence in the middle of a line.
     if shared_state.read(Shared, state => state.has_seat(visit.client)) {
       connection.idle_timeout = forever
     }
