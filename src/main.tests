@@ -1008,6 +1008,39 @@ test "a full server doesn't give a silent player's place to a newcomer" with sce
   })
 }
 
+// Cuts ann and bo off as their game starts. This long after the start, one resumes on "again".
+// Returns ann's resume line.
+fn desert_and_resume(who: Person, delay: Duration) -> ignorable Text {
+  lines = Person.all.map(person => join_for_resume_line(person.name))
+  started = checkpoint()
+  _ = send("ann", "start")
+  for person in Person.all { close(person.name) }
+  wait(delay - Duration.from_ms(checkpoint().at - started.at))
+  heard = send("again", lines[Int(who)])
+  expect heard.contains("Workers: ann 3, bo 3\n") and not heard.contains("out of time")
+  lines[0]
+}
+
+test "a turn that has only just run out in a deserted game gets three more minutes" with scenarios {
+  with_server(() => {
+    ann = desert_and_resume(each(Person.all), 180.1s)
+    wait(170s)
+    expect receive("again") == ""
+    _ = send("ann", "{ann}\nwall 1")
+    expect look("ann").contains("Workers: ann 2, bo 3\n")
+  })
+}
+
+test "a turn that hasn't run out in a deserted game gets no more time" with scenarios {
+  with_server(() => {
+    desert_and_resume(each(Person.all), 170s)
+    wait(8s)
+    expect receive("again") == ""
+    wait(2s)
+    expect receive("again").starts_with("ann has run out of time.\n")
+  })
+}
+
 test "a shutdown tells the players, and doesn't wait for them" with scenarios {
   with_server(() => {
     _ = join("ann")
