@@ -374,6 +374,9 @@ pub fn Room.resume(
   claim if fails { self == old self and mail == old mail }
   claim gives_a_full_turn(old self, self, now)
 
+  // Nobody comes back to a deserted game and finds that its turn is already lost.
+  claim if succeeds and is_deserted(old self) and @deadline is some(due) { now < due }
+
   player = @seats.find_where(seat => seat.has_key(key)) else fail Refusal.wrong_key
   previous = replace(edit @seats[player].client, client)
   @deserted_since = none
