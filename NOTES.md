@@ -21,6 +21,7 @@
 14. Nobody can take back another person's move.
 15. My move is only ever played on the board as it stood when the move arrived.
 16. Silence never costs me my seat, even in the middle of a line.
+17. A turn that runs out while everyone is cut off is never lost.
 
 ## Other rules that a player would notice
 The game's own rules are what the `rules` command prints (src/help.stet). Besides those:
@@ -55,7 +56,7 @@ The game's own rules are what the `rules` command prints (src/help.stet). Beside
 - If every person is away, the game pauses.
 - A move that I type while I'm away brings me back. If that lets the steward or a computer player move, mine isn't played, legal or not. I'm told what happened, and then I alone get "Sorry. The game has moved on while you were away.", even if the game has now ended.
 - A move arrives when the server reads its line. Lines that are sent together are read one by one, each after the last has taken effect.
-- If every person is disconnected, the game is kept as it is for 15 minutes. A turn that runs out meanwhile isn't lost: it gets three more minutes when anyone resumes.
+- If every person is disconnected, the game is kept as it is for 15 minutes. A turn that runs out meanwhile isn't lost: it gets three more minutes when anyone resumes, however soon. One that hasn't run out gets no more time.
 - One who types `quit` is away first and disconnected after. So unless that pauses the game, the steward and the computer players move until another person has the turn, even one who is cut off.
 - Anyone who is connected can open a table. If 10,000 deserted games are being kept, that closes the one that has been deserted longest.
 - A mistyped line is explained, and the connection stays open. It's closed after a wrong key, a line of over 256 bytes, 64 KB of unread output, a minute in which output can't be sent to it, or 30 silent minutes without a seat.

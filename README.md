@@ -100,7 +100,8 @@ is *paused* if every person is away, and *deserted* if none is connected.
   marked away if they quit or their time runs out.
 - Unless it's paused, a game only waits for a person who isn't away. Their clock runs while anyone
   is connected. Every turn starts with three minutes, and nothing adds to a running clock unless a
-  move is made or taken back.
+  move is made or taken back. The one exception is a turn that has run out in a deserted game, which
+  gets three more minutes when anyone resumes, however soon.
 - A game doesn't change while it's deserted. It's due to close 15 minutes after the last person
   went, and no table is due to close while anyone is connected to it.
 - The steward and each computer player make their own choice of move, for their own seat. Their
@@ -133,8 +134,6 @@ The compiler also refuses to print a seat's key once it's stored (src/seat_key.s
   other command for the table first brings you back, even if it's then refused. That restarts a
   paused game, and so does `resume`. The steward may then move for someone else who is away, which
   makes it too late for your `undo`.
-- It isn't proved that a turn which ran out in a deserted game gets three more minutes when someone
-  resumes. It can be lost if they resume within a second of its running out (see REVIEWS.md).
 - The proofs take the markets' prices and buyers from the table in src/market.stet, and the weather
   as it was rolled. Those are only tested.
 - They cover the game and the facts that it reports. Putting those into words, and drawing the

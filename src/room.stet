@@ -75,12 +75,13 @@ pub type Room {
   claim every pub method {
     if waits_fairly(old self) { waits_fairly(self) }
   }
-  // Coming, going and looking neither add time to a turn nor take any away.
-  claim every pub method except [start, play, undo, quit, enforce_deadline] {
+  // Coming, going and looking neither add time to a turn nor take any away. `resume` claims this
+  // and the next for itself, with an exception for a turn that ran out in a deserted game.
+  claim every pub method except [start, play, undo, quit, enforce_deadline, resume] {
     old @deadline is none or @deadline == old @deadline
   }
   // Nor does anything else: a running clock is only set again once the game has changed.
-  claim every pub method {
+  claim every pub method except [resume] {
     if @game == old @game and old @deadline is not none {
       @deadline is none or @deadline == old @deadline
     }
@@ -374,16 +375,28 @@ pub fn Room.resume(
   claim if fails { self == old self and mail == old mail }
   claim gives_a_full_turn(old self, self, now)
 
-  // Nobody comes back to a deserted game and finds that its turn is already lost.
-  claim if succeeds and is_deserted(old self) and @deadline is some(due) { now < due }
-
-  player = @seats.find_where(seat => seat.has_key(key)) else fail Refusal.wrong_key
-  previous = replace(edit @seats[player].client, client)
-  @deserted_since = none
-  if @game is not none and @deadline is none and not @is_everyone_away() {
-    @deadline = now + turn_time  // The turn ran out while nobody was connected.
+  // Nobody comes back to a deserted game and finds that its turn is already lost. (The last test
+  // only leaves out the latest time that there is, to which nothing can be added.)
+  claim if succeeds and waits_fairly(old self) and is_deserted(old self) and now < now + 3m {
+    if @deadline is some(due) { now < due }
   }
 
+  // Such a turn gets three more minutes if it has run out. No other running clock is touched.
+  spec has_run_out = is_deserted(old self) and not (old @deadline is some(due) and now < due)
+  claim if succeeds and has_run_out and not is_paused(old self) {
+    @deadline == now + 3m
+  } else {
+    old @deadline is none or @deadline == old @deadline
+  }
+
+  player = @seats.find_where(seat => seat.has_key(key)) else fail Refusal.wrong_key
+
+  // The turn may have run out while nobody was connected, and so lately that its clock still runs.
+  needs_time = @deadline is none or (@is_everyone_disconnected() and @is_overdue(now))
+  if @game is not none and needs_time and not @is_everyone_away() { @deadline = now + turn_time }
+
+  previous = replace(edit @seats[player].client, client)
+  @deserted_since = none
   @tell_all(edit mail, "{@seats[player].name} is connected again.")
   @look(edit mail, client)
   previous
