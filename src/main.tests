@@ -804,6 +804,20 @@ test "a move can't be taken back once the night's frost is known" with scenarios
   })
 }
 
+test "a move can be taken back after one market has opened, and its heat is undone" with scenarios {
+  with_server(() => {
+    _ = start_with_keys()
+    play_all(["ann wall 1", "bo pass", "ann water 1 1", "ann pass"])
+    play_all(["bo pass", "ann cut 1 a", "ann pass"])
+    play_all(["ann pass", "bo pass", "bo pass", "ann pass", "ann pass", "bo pass"])
+    board = look("ann")
+    heard = send("ann", "pass")
+    expect heard.contains("\nLate May: ") and heard.contains("[ann15]")
+    expect send("ann", "undo") == ann_takes_back + board
+    expect board.starts_with("\nEarly May: ") and board.contains("[ann30]")
+  })
+}
+
 test "taking back a move brings a player back, and can't be repeated for time" with scenarios {
   with_server(() => {
     _ = send("ann", "join yazd ann\ninvite zal hard\nstart")

@@ -324,6 +324,25 @@ test "any move of a game can be taken back, unless it brings a night or the end"
   }
 }
 
+test "a move can't be taken back once a second market has opened" {
+  var room = Room.new(), now = Clock.monotonic(), mail = List<Message>()
+  room.take_step(edit mail, 0, :join, now)
+  room.invite(edit mail, "zal", :easy)
+  room.start(edit mail, steady_year(6), now)
+  for move in [Move.water(0, 1), :pass, :cut(0, [1]), :pass, :pass, :pass] {
+    room.play(edit mail, ClientId(0), move, now)
+  }
+
+  // Her block is buried under zal's all through Early May.
+  expect room.game?.phase == :winter(4)
+  room.play(edit mail, ClientId(0), :pass, now)
+  expect room.game?.phase == :summer(:late_may) and room.game?.turn == 0
+
+  before = copy room
+  expect room.undo(edit mail, ClientId(0), now + 1m) fails :nothing_to_undo
+  expect room == before
+}
+
 // A plain model of `undo`, which keeps all that has happened in a game and reads it backwards.
 type Happened = typed(by: Player, before: Game) | steward(Player) | took_back(Player) | night
 
