@@ -120,6 +120,10 @@ pub type Room {
       nights_fallen(current) >= nights_fallen(was)
     }
   }
+  // Each market shows a heat as it opens, and no game goes back past more than one.
+  claim every pub method {
+    if old @game is some(was) and @game is some(current) { not is_two_markets_ahead(was, current) }
+  }
   // A game that everyone is cut off from stays as they left it, and the wait for them is timed from
   // when the last one went.
   claim every pub method {
@@ -219,6 +223,18 @@ spec fn is_late(room: Room, player: Int, now: MonotonicTime) -> Bool {
 
 spec fn nights_fallen(current: Game) -> Int {
   if current.phase is :winter(day) { day } else { 4 }
+}
+
+spec fn markets_opened(current: Game) -> Int {
+  match current.phase {
+    :winter(_) => 0
+    :summer(market) => Int(market) + 1
+    :over => 6
+  }
+}
+
+spec fn is_two_markets_ahead(later: Game, earlier: Game) -> Bool {
+  later.phase is :summer(_) and markets_opened(later) - markets_opened(earlier) >= 2
 }
 
 // A limit on how many more moves can be taken back in this game.

@@ -344,11 +344,17 @@ test "a move can't be taken back once a second market has opened" {
 }
 
 // A plain model of `undo`, which keeps all that has happened in a game and reads it backwards.
-type Happened = typed(by: Player, before: Game) | steward(Player) | took_back(Player) | night
+type Happened =
+  | typed(by: Player, before: Game)
+  | steward(Player)
+  | took_back(Player)
+  | night
+  | market
 
 fn game_to_restore(history: [Happened], who: Player) -> Game? {
-  some(:typed(typist, before)) = history.last() else return none
-  is_second_try = history.get(history.size - 2) == :took_back(who)
+  latest = history.size - if history.last() == :market { 2 } else { 1 }
+  some(:typed(typist, before)) = history.get(latest) else return none
+  is_second_try = history.get(latest - 1) == :took_back(who)
   if typist == who and not is_second_try { before } else { none }
 }
 
@@ -357,6 +363,7 @@ fn note_news(edit history: List<Happened>, heard: Str, typed: Happened?) {
   var untold = typed
   for line in heard.lines() {
     if line.starts_with("== Night falls") { history.push(:night) }
+    if line.contains("buyers come to the dome") { history.push(:market) }
     for who, name in names {
       if line == "{name} takes back a move." { history.push(:took_back(who)) }
       if verbs.any(verb => line.starts_with("{name} {verb}")) {
