@@ -1,8 +1,7 @@
 # Notes
 
 ## Open questions
-- Is it right that `undo` is refused once a night has fallen since my move? The ticket for `undo` makes no such exception, but I'd play the day's end again knowing its frost, against rule 5. So the rule was kept.
-- Should `undo` also be refused once a market has opened since my move? By then I've seen the heat that follows that market. No rule forbids that, so it's allowed, as the ticket says.
+None.
 
 ## What must always hold
 1. We never draw more water than the channel supplied, and no ice comes from anywhere else.
@@ -22,6 +21,7 @@
 15. My move is only ever played on the board as it stood when the move arrived.
 16. Silence never costs me my seat, even in the middle of a line.
 17. A turn that runs out while everyone is cut off is never lost.
+18. `undo` never goes back past a night, or past the opening of more than one market.
 
 ## Other rules that a player would notice
 The game's own rules are what the `rules` command prints (src/help.stet). Besides those:
@@ -41,7 +41,7 @@ The game's own rules are what the `rules` command prints (src/help.stet). Beside
   - In summer, an easy one sells its leftmost uncovered block.
   - A hard one weighs the odds of freezing, uses walls and straw, and sometimes holds ice. It has to win outright 75% of games against one easy player, from either seat, and 40% against three. Three of them answer a person's move within a tenth of a second.
 - `undo` takes back the latest move that I typed, even a `pass`, and any that computer players have made since. I can type it whoever has the turn. Everyone is told, and shown the board as `look` shows it, and I get a full three minutes.
-  - It's too late once another person has moved, even if they take that back, once the steward has moved for anyone, or once a night has fallen. A move that ends the game can't be taken back, since no game is then under way.
+  - It's too late once another person has moved, even if they take that back, once the steward has moved for anyone, once a night has fallen, even if I play alone, or once a second market has opened since my move. A move that ends the game can't be taken back, since no game is then under way.
   - Refused lines, `look` and resuming don't make it too late. But coming back to a paused game lets the steward move for anyone else who is away and has the turn, and that does.
   - The move that's made instead is final, whether I make it or the steward does, and a second `undo` reaches no further back. My later moves can be taken back as usual.
   - A refused `undo` leaves the game and its clock alone, though like any command for the table it brings me back if I'm away.

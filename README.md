@@ -30,7 +30,8 @@ Each block shows its owner and its kilograms, and each `*` is a bale of straw. H
 since. You can type it whoever has the turn, and you get a full three minutes for one second try,
 which is final. It's too late once another person has moved, even if they take that back, once the
 steward has moved for anyone, or once the game has ended. It's also too late once a night has
-fallen, since you then know its frost.
+fallen, since you then know its frost, or once a second market has opened since your move, so that
+you see at most one heat early.
 
 Joining gives you a `resume TABLE KEY` line. It gets your seat back if you're cut off, and for 15
 minutes after your game ends, it shows the result.
@@ -115,9 +116,10 @@ is *paused* if every person is away, and *deserted* if none is connected.
   same seats.
 - `undo` puts the game back exactly as it was before the last move that a person typed, and only for
   that person. It's refused if that move was a second try, or if the steward has moved, a night has
-  fallen or the game has ended since. A refused one changes nothing. That it works in all other
-  cases is only tested.
-- Nothing takes a game back past a night, and `undo` can't keep a game going for ever.
+  fallen, a second market has opened or the game has ended since. A refused one changes nothing.
+  That it works in all other cases is only tested.
+- Nothing takes a game back past a night, or past the opening of more than one market, and `undo`
+  can't keep a game going for ever.
 - A key resumes the seat that has that key and no other, and a wrong one changes nothing.
 - A game that's played to its end leaves a result for just the people who played it.
 

@@ -59,7 +59,8 @@ pub const rules: Str = """
 
   `undo` takes back your latest move, and any that computer players have made
   since. It's too late once another person or the steward has moved, a night has
-  fallen or the game has ended. The move that you make instead is final.
+  fallen, a second market has opened since your move, or the game has ended. The
+  move that you make instead is final.
 
   A turn may take three minutes. If yours runs out, the steward moves for you
   until you type `look`: he passes in winter, and sells what he can in summer.

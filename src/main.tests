@@ -54,6 +54,7 @@ test "the rules and the commands can be read without a seat, on 80 columns" with
     expect text.contains("invite NAME easy") and text.contains("dismiss NAME")
     expect text.contains("or see how your last game ended")
     expect text.contains("\nundo  ") and text.contains("`undo` takes back your latest move")
+    expect text.contains("a second market has opened since your move")
     expect text.lines().all(line => line.size <= 80)
   })
 }

@@ -493,7 +493,8 @@ pub fn Room.undo(edit self, edit mail: List<Message>, client: ClientId, now: Mon
     == (old @game is some(current)
       and old @last_move is :revocable(before)
       and before.turn == (old self).seat_of(client)
-      and nights_fallen(before) == nights_fallen(current))
+      and nights_fallen(before) == nights_fallen(current)
+      and not is_two_markets_ahead(current, before))
 
   // The game is just as it was when this client had the turn, and they get one second try.
   claim if succeeds {
@@ -511,7 +512,8 @@ pub fn Room.undo(edit self, edit mail: List<Message>, client: ClientId, now: Mon
   current = @game else fail Refusal.no_game
   player = @seat_of(client)
   :revocable(before) = @last_move else fail Refusal.nothing_to_undo
-  if before.turn != player or has_night_fallen(before, current) { fail Refusal.nothing_to_undo }
+  is_too_late = has_night_fallen(before, current) or has_second_market_opened(before, current)
+  if before.turn != player or is_too_late { fail Refusal.nothing_to_undo }
 
   @game = before
   @last_move = :taken_back
@@ -525,6 +527,12 @@ pub fn Room.undo(edit self, edit mail: List<Message>, client: ClientId, now: Mon
 // winter has no forecast, and no frost follows it.
 fn has_night_fallen(before: Game, current: Game) -> Bool {
   before.forecast() is not none and current.phase != before.phase
+}
+
+// Each market shows the heat that will follow it, and only one may be seen early.
+fn has_second_market_opened(before: Game, current: Game) -> Bool {
+  next = if before.phase is :summer(market) { Int(market) + 1 } else { 0 }
+  current.phase is :summer(market) and Int(market) > next
 }
 
 pub fn Room.is_overdue(self, now: MonotonicTime) -> Bool { @deadline is some(due) and now >= due }
