@@ -1,4 +1,5 @@
 import ./fixtures { steady_year }
+import ./pit { pit_holding }
 
 // Makes each move for whoever has the turn, and returns the last one's events.
 fn Game.play_all(edit self, moves: [Move]) -> ignorable List<Event> {
@@ -76,6 +77,28 @@ fn summer_with(stacks: [List<Player>]) -> Game {
 
   while game.phase is :winter(_) { game.play_all([:pass]) }
   game
+}
+
+// Returns a game in Late July. The player who has the turn has to have a block to sell.
+pub fn last_market(
+  turn: Player,
+  coins: [Size],
+  workers: [Size],
+  buyers: Size,
+  stacks: [List<(Player, Weight)>],
+) -> Game {
+  players = PlayerCount(coins.size)
+  Game {
+    year: steady_year(6),
+    players,
+    phase: :summer(:late_july),
+    turn,
+    workers,
+    yard: Yard.new(players, 0),
+    pit: pit_holding(players, stacks),
+    buyers,
+    coins,
+  }
 }
 
 test "each season has its own work" {

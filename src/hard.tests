@@ -1,5 +1,5 @@
 import ./fixtures { steady_year }
-import ./game { Phase }
+import ./game { Phase, last_market }
 
 // Starts a game for two, and makes each move for whoever has the turn.
 fn game_after(moves: [Move], first_sky: Sky = :clear) -> Game {
@@ -32,4 +32,41 @@ test "it packs straw round its ice, holds it past the first market, and sells it
   expect made.any(((_, move)) => move is :straw(_)) and made.has((:summer(:early_may), :pass))
   whole_at_first_price = 3 * 30 * 2
   expect current.coins[0] > whole_at_first_price and current.pit.block_count() == 0
+}
+
+// Lets it move until the game ends or a rival has the turn, and returns its moves.
+fn play_alone(edit current: Game) -> ignorable List<Move> {
+  me = current.turn
+  var made = List<Move>()
+  while current.phase is not :over and current.turn == me {
+    move = choose(current)
+    _ = current.play(me, move)
+    made.push(move)
+  }
+
+  made
+}
+
+test "it sells one block and passes to win, where a second would uncover a rival's" {
+  var current = last_market(
+    turn: 2,
+    coins: [100, 688, 660],
+    workers: [3, 3, 3],
+    buyers: 9,
+    stacks: [[], [], [], [], [], [(1, 10), (1, 10), (2, 10), (2, 6)]],
+  )
+  expect play_alone(edit current) == [:sell(5), :pass]
+  expect current.phase is :over and current.coins == [100, 688, 714]
+}
+
+test "it sells from one column and passes to win, leaving a rival buried in another" {
+  var current = last_market(
+    turn: 3,
+    coins: [260, 810, 981, 957],
+    workers: [each(0, 3), 3, 2, 3],
+    buyers: 11,
+    stacks: [[], [], [], [(3, 12)], [(1, 18), (1, 18), (1, 6), (3, 6)]],
+  )
+  expect play_alone(edit current) == [:sell(3), :pass]
+  expect current.phase is :over and current.coins == [260, 810, 981, 1065]
 }

@@ -8,6 +8,16 @@ fn pit_of(stacks: [List<Player>]) -> Pit {
   pit
 }
 
+// Builds a pit from each stack's owners and weights, from the floor up.
+pub fn pit_holding(players: PlayerCount, stacks: [List<(Player, Weight)>]) -> Pit {
+  var pit = Pit.new(players)
+  for column, blocks in stacks {
+    pit.stacks[column].blocks = blocks.map(((owner, kg)) => Block { owner, kg })
+  }
+
+  pit
+}
+
 fn Pit.weights(self) -> List<List<Int>> {
   @stacks.map(stack => stack.blocks.map(block => Int(block.kg)))
 }
