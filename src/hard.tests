@@ -1,5 +1,8 @@
+import random
 import ./fixtures { steady_year }
 import ./game { Phase, last_market }
+import ./pit { Weight }
+import ./players { Player, PlayerCount }
 
 // Starts a game for two, and makes each move for whoever has the turn.
 fn game_after(moves: [Move], first_sky: Sky = :clear) -> Game {
@@ -69,4 +72,54 @@ test "it sells from one column and passes to win, leaving a rival buried in anot
   )
   expect play_alone(edit current) == [:sell(3), :pass]
   expect current.phase is :over and current.coins == [260, 810, 981, 1065]
+}
+
+// About half of the blocks are the seller's, and at least one of those is uncovered.
+fn random_stacks(
+  players: PlayerCount,
+  seller: Player,
+  edit dice: random.Rng,
+) -> List<List<(Player, Weight)>> {
+  var stacks = List.filled(dice.between(1, 2 * players + 1), List<(Player, Weight)>())
+  for _ in 0..dice.below(12) {
+    owner: Player = if dice.below(2) == 0 { seller } else { dice.below(players) }
+    stacks[dice.below(stacks.size)].push((owner, dice.between(1, 30)))
+  }
+
+  stacks[dice.below(stacks.size)].push((seller, dice.between(1, 30)))
+  stacks
+}
+
+// Moves at random, and returns what that earns if it ends the game before a rival has a turn.
+fn earned_alone(take current: Game, edit dice: random.Rng) -> Int? {
+  me = current.turn
+  at_first = current.coins[me]
+  while current.phase is not :over {
+    if current.turn != me { return none }
+    moves = current.pit.uncovered(me).map(column => Move.sell(column)) + [:pass]
+    _ = current.play(me, moves[dice.below(moves.size)])
+  }
+
+  current.coins[me] - at_first
+}
+
+test "at the last market, if any moves of its own would win by a coin, it wins on its own" (
+  players: PlayerCount,
+  seed: u32,
+) {
+  var dice = random.new(seed)
+  for _ in 0..20 {
+    me: Player = dice.below(players)
+    stacks = random_stacks(players, me, edit dice)
+    buyers = dice.between(1, 3 * players)
+    var workers = List.filled_by(players, _ => Size(dice.below(4)))
+    workers[me] = dice.between(1, 3)
+    var coins = List.filled(players, Size(100))
+    earned = earned_alone(last_market(me, coins, workers, buyers, stacks), edit dice) else continue
+
+    coins[(me + dice.between(1, players - 1)) % players] += earned - 1
+    var current = last_market(me, coins, workers, buyers, stacks)
+    play_alone(edit current)
+    expect current.phase is :over and current.leaders() == [me]
+  }
 }
