@@ -40,6 +40,7 @@ The game's own rules are what the `rules` command prints (src/help.stet). Beside
   - In winter, an easy one does the first of these that it can. It cuts its lowest-numbered frozen pond, putting each block on the shortest column, the leftmost if they tie. It fills the lowest-numbered dry pond 3 deep, or with what's left. It raises the wall over the lowest-numbered pond that holds its own water and whose wall isn't finished. It passes.
   - In summer, an easy one sells its leftmost uncovered block.
   - A hard one weighs the odds of freezing, uses walls and straw, and sometimes holds ice. It has to win outright 75% of games against one easy player, from either seat, and 40% against three. Three of them answer a person's move within a tenth of a second.
+  - At the last market, if a hard one can win outright by its own moves, with no rival getting another turn, it does.
 - `undo` takes back the latest move that I typed, even a `pass`, and any that computer players have made since. I can type it whoever has the turn. Everyone is told, and shown the board as `look` shows it, and I get a full three minutes.
   - It's too late once another person has moved, even if they take that back, once the steward has moved for anyone, once a night has fallen, even if I play alone, or once a second market has opened since my move. A move that ends the game can't be taken back, since no game is then under way.
   - Refused lines, `look` and resuming don't make it too late. But coming back to a paused game lets the steward move for anyone else who is away and has the turn, and that does.

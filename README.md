@@ -55,13 +55,14 @@ Invite a computer player, or up to three:
 If a person joins a full table, the computer player in the latest seat makes way.
 
 An easy player follows a few fixed habits. A hard one picks its winter work by the odds of freezing,
-and decides where to stack and when to sell by playing each choice out in average weather. These
+and decides where to stack and when to sell by playing each choice out in average weather. At the
+last market, it takes any outright win that it can reach without a rival getting another turn. These
 are its outright wins in the drawn years of src/computer.tests. It expects its rivals to play like
 easy ones, so it may do less well against you.
 
 | A hard player against | Wins |
 |-|-|
-| one easy player, from the first seat | 924 of 1,000 (92%) |
+| one easy player, from the first seat | 925 of 1,000 (93%) |
 | one easy player, from the second seat | 976 of 1,000 (98%) |
 | three easy players, 250 years in each seat | 875 of 1,000 (88%) |
 
@@ -158,7 +159,8 @@ The compiler also refuses to print a seat's key once it's stored (src/seat_key.s
 - That a move is refused if its player's return lets anyone else move first.
 - What `undo` tells and shows the table, and that it brings back a player who is away.
 - That a table keeps a game until its last move, and its computer players for the next game.
-- An easy player's habits, and how well and how quickly a hard one plays.
+- An easy player's habits, and how well and how quickly a hard one plays, including that it takes a
+  sure win at the last market.
 - That each result is handed from its table to src/results.stet, that its words are those the table
   heard, and when `resume` shows it. Those are compared with a model, as players come and go.
 - test/run.stet plays fifty games at once against the built server. test/flood.stet finishes 10,001,

@@ -1,8 +1,8 @@
 // The hard computer player. While there are freezing nights to come, it picks a job by the ice that
 // it can expect from it. It settles all else, such as where to stack and when to sell, by playing
-// each choice out to the end of the game.
+// each choice out to the end of the game. At the last market, a sure win comes before any of that.
 import ./easy
-import ./game { Game, Move }
+import ./game { Game, Move, workers_per_round }
 import ./pit { max_straw }
 import ./weather { Sky, die_sides, winter_days }
 import ./yard { Depth, Height, freezing_odds, max_depth, max_wall_height, ponds_per_wall }
@@ -14,6 +14,7 @@ const per_measure_drawn = 20  // No rival can have it.
 const per_block_cut = 80      // Ice can wait in its pond, but the channel's water can't.
 const per_night_shaded = 10
 const per_bale = 5
+const per_sure_win = 1  // Nothing else scores in summer.
 
 // Returns a move for the player who has the turn. It plays on in whatever weather `current` has, so
 // that must only be what has been announced.
@@ -87,11 +88,12 @@ fn stackings(blocks: Depth, width: Size) -> List<List<Size>> {
   ways
 }
 
-// Once the last night has fallen, all moves score the same, and so all are played out.
+// Once the last night has fallen, all moves but a sure win score the same, and so are played out.
 fn points_for(current: Game, move: Move) -> Int {
-  proved require game.is_allowed(current, current.turn, move)
+  proved require game.is_playable(current) and game.is_allowed(current, current.turn, move)
   claim never panics
 
+  if current.phase is :summer(:late_july) and is_sure_win(current, move) { return per_sure_win }
   sky = current.forecast() else return 0
   match move {
     :water(pond, depth) => {
@@ -102,6 +104,43 @@ fn points_for(current: Game, move: Move) -> Int {
     :straw(_) => per_bale
     :sell(_) | :pass => 0
   }
+}
+
+// Whether the player can win outright by this move and more of their own in this round, with no
+// rival getting a turn.
+fn is_sure_win(current: Game, move: Move) -> Bool {
+  proved require game.is_playable(current) and game.is_allowed(current, current.turn, move)
+  claim never panics
+  claim terminates
+
+  var positions: List<Game> = [after_move(current, move)]
+  for _ in 0..workers_per_round {
+    invariant every position in positions { game.is_playable(position) }
+
+    var later = List<Game>()
+    for position in positions {
+      invariant every reached in later { game.is_playable(reached) }
+
+      if position.phase is :over {
+        if position.leaders() == [current.turn] { return true }
+      } else if position.turn == current.turn {
+        for next in options(position) { later.push(after_move(position, next)) }
+      }
+    }
+
+    positions = later
+  }
+
+  false
+}
+
+fn after_move(take position: Game, move: Move) -> Game {
+  proved require game.is_playable(position) and game.is_allowed(position, position.turn, move)
+  claim game.is_playable(result) and game.moves_left(result) < game.moves_left(old position)
+  claim never panics
+
+  _ = position.play(position.turn, move) catch why { panic("a legal move was refused: {why.name}") }
+  position
 }
 
 // What a pond of water is worth, by its odds of freezing tonight.
@@ -131,13 +170,12 @@ fn final_lead(current: Game, move: Move) -> Int {
   claim never panics
   claim terminates
 
-  var trial = copy current, next = copy move
-  loop {
+  var trial = after_move(current, move)
+  while trial.phase is not :over {
     decreases game.moves_left(trial)
 
-    _ = trial.play(trial.turn, next) catch why { panic("a legal move was refused: {why.name}") }
-    if trial.phase is :over { break }
     next = easy.choose(trial)
+    trial = after_move(trial, next)
   }
 
   var best_rival = 0

@@ -117,7 +117,8 @@ test "at the last market, if any moves of its own would win by a coin, it wins o
     var coins = List.filled(players, Size(100))
     earned = earned_alone(last_market(me, coins, workers, buyers, stacks), edit dice) else continue
 
-    coins[(me + dice.between(1, players - 1)) % players] += earned - 1
+    coins[me] += 1
+    coins[(me + dice.between(1, players - 1)) % players] += earned
     var current = last_market(me, coins, workers, buyers, stacks)
     play_alone(edit current)
     expect current.phase is :over and current.leaders() == [me]
