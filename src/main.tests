@@ -992,8 +992,8 @@ test "whatever part of a line a player has sent, silence never costs their seat"
     _ = write_bytes("ann", fragment.filter(byte => byte != '\n'), 1s)
     wait(48h, jumps: 10)
     expect not write_bytes("ann", "", 1s).is_closed()
-    _ = send("ann", "")
-    expect send("ann", "join yazd ann") == "Sorry. You already have a seat.\n"
+    expect send_first("again", resume).starts_with("ann is connected again.\n")
+    expect receive("ann") == "Your seat has moved to another connection.\n"
   })
 }
 
