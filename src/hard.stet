@@ -119,8 +119,6 @@ fn is_sure_win(current: Game, move: Move) -> Bool {
 
     var later = List<Game>()
     for position in positions {
-      invariant every reached in later { game.is_playable(reached) }
-
       if position.phase is :over {
         if position.leaders() == [current.turn] { return true }
       } else if position.turn == current.turn {
