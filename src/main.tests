@@ -2,6 +2,7 @@
 // race can be repeated.
 import tasks
 import server/scenarios { checkpoint, close, send_sigterm, wait, write_bytes }
+import ./computer { Level }
 import ./help
 
 fn with_server(scenario: fn()) {
@@ -15,18 +16,74 @@ fn send(connection: Str, line: Str) -> Text {
 
 fn receive(connection: Str) -> Text { write_bytes(connection, "", 1s).bytes().utf8_lossy() }
 
+// Sends a line on a connection that's new, and returns what follows the welcome.
+fn send_first(connection: Str, line: Str) -> Text {
+  send(connection, line).strip_prefix("{help.welcome}\n") else panic("the connection isn't new")
+}
+
+// Returns what `look` shows, without anything that had arrived before it.
+fn look(connection: Str) -> Text {
+  _ = receive(connection)
+  send(connection, "look")
+}
+
 // Seats a player at the table "yazd", on a connection that has the player's name.
 fn join(name: Str) -> Text { send(name, "join yazd {name}") }
+
+// Seats a player, and returns the line that gets their seat back.
+fn join_for_resume_line(name: Str) -> Text {
+  join(name).cut_text("during the game, type: ").1?.trim() else panic("no key was given")
+}
+
+// Seats ann and then bo, and returns their resume lines.
+fn seat_both() -> ignorable (Text, Text) {
+  (join_for_resume_line("ann"), join_for_resume_line("bo"))
+}
+
+// Starts a game for ann and bo, and returns their resume lines. Neither has anything left to read.
+fn start_game() -> ignorable (Text, Text) {
+  lines = seat_both()
+  play_all(["ann start"])
+  _ = receive("bo")
+  lines
+}
+
+// Starts a game for ann and the computer player zal, and returns her resume line.
+fn start_against(level: Level) -> ignorable Text {
+  line = join_for_resume_line("ann")
+  _ = send("ann", "invite zal {level.name}\nstart")
+  line
+}
+
+// Each moves in turn, as in "ann wall 1".
+fn play_all(moves: [Str]) {
+  for named in moves {
+    (name, move) = named.cut(' ')
+    expect not send(name, move else panic("a move follows the name")).contains("Sorry.")
+  }
+}
+
+// Has ann and bo pass in turn on these days of winter, which are counted from 1.
+fn pass_days(first: Int, last: Int) {
+  for day in first..=last {
+    play_all(if day % 2 == 1 { ["ann pass", "bo pass"] } else { ["bo pass", "ann pass"] })
+  }
+}
+
+// Passes for a player who has no other person to wait for, and returns what they hear.
+fn pass_alone(connection: Str, rounds: Size) -> ignorable Text {
+  send(connection, "pass\n".repeat(rounds))
+}
 
 test "players at a table see each other come and go, and other tables don't" with scenarios {
   with_server(() => {
     expect join("ann").starts_with("Welcome to Ice for the Summer.")
     expect send("cy", "JOIN  Kerman Cy\r").contains("cy sits down. At the table: cy.\n")
-    expect join("bob").contains("bob sits down. At the table: ann, bob.\n")
-    expect receive("ann") == "bob sits down. At the table: ann, bob.\n"
+    expect join("bo").contains("bo sits down. At the table: ann, bo.\n")
+    expect receive("ann") == "bo sits down. At the table: ann, bo.\n"
 
-    close("bob")
-    expect receive("ann") == "bob leaves. At the table: ann.\n"
+    close("bo")
+    expect receive("ann") == "bo leaves. At the table: ann.\n"
     expect receive("cy") == ""
   })
 }
@@ -108,16 +165,6 @@ test "of six players who join at once, four get a seat" with scenarios {
   })
 }
 
-// Seats ann and bob, starts their game, and returns what ann was sent for it.
-fn start_game() -> ignorable Text {
-  _ = join("ann")
-  _ = join("bob")
-  _ = receive("ann")
-  text = send("ann", "start")
-  _ = receive("bob")
-  text
-}
-
 const too_few: Str =
   "Sorry. A game needs at least two players. To add one, type: invite NAME easy\n"
 
@@ -128,8 +175,10 @@ test "a game needs two players, and takes no more once it has begun" with scenar
     expect send("cy", "start") == too_few
     expect send("cy", "pass") == "Sorry. No game is under way.\n"
 
-    expect start_game().contains("Your turn, ann.")
-    expect send("bob", "start") == "Sorry. That table's game has begun.\n"
+    seat_both()
+    expect send("ann", "start").contains("Your turn, ann.")
+    _ = receive("bo")
+    expect send("bo", "start") == "Sorry. That table's game has begun.\n"
     expect join("dara").ends_with("Sorry. That table's game has begun.\n")
   })
 }
@@ -137,53 +186,42 @@ test "a game needs two players, and takes no more once it has begun" with scenar
 test "everyone hears a move, and the next player is shown the board" with scenarios {
   with_server(() => {
     start_game()
-    expect send("bob", "wall 1") == "Sorry. It isn't your turn.\n"
+    expect send("bo", "wall 1") == "Sorry. It isn't your turn.\n"
     expect send("ann", "water 9 2") == "Sorry. There is no such pond.\n"
-    expect send("ann", "water 1 2") == "ann fills pond 1 to depth 2.\nWaiting for bob.\n"
+    expect send("ann", "water 1 2") == "ann fills pond 1 to depth 2.\nWaiting for bo.\n"
 
-    shown = receive("bob")
+    shown = receive("bo")
     expect shown.starts_with("ann fills pond 1 to depth 2.\n\nDay 1 of 5.")
-    expect shown.contains("1: ann water ~~ ") and shown.contains("Your turn, bob.")
-    expect send("ann", "look").ends_with("Workers: ann 2, bob 3\nWaiting for bob.\n")
+    expect shown.contains("1: ann water ~~ ") and shown.contains("Your turn, bo.")
+    expect send("ann", "look").ends_with("Workers: ann 2, bo 3\nWaiting for bo.\n")
   })
 }
 
 test "of two players who reach for one pond at once, only the one on turn gets it" with scenarios {
   with_server(() => {
     start_game()
-    players = ["ann", "bob"]
+    players = ["ann", "bo"]
     _ = simulate(only: [], () => tasks.map_index(2, i => send(players[i], "water 1 3\nwater 1 3")))
-    shown = send("bob", "look")
-    expect shown.contains("1: ann water ~~~ ") and shown.contains("Workers: ann 2, bob 3")
+    shown = send("bo", "look")
+    expect shown.contains("1: ann water ~~~ ") and shown.contains("Workers: ann 2, bo 3")
   })
 }
 
 test "a table can play again when its game is over" with scenarios {
   with_server(() => {
     start_game()
-    for day in 0..5 {
-      for name in if day % 2 == 0 { ["ann", "bob"] } else { ["bob", "ann"] } {
-        _ = send(name, "pass")
-      }
-    }
-
-    expect receive("ann").contains("ann and bob share the win.\n")
-    expect send("bob", "start").contains("Day 1 of 5.")
+    pass_days(1, 5)
+    expect receive("ann").contains("ann and bo share the win.\n")
+    expect send("bo", "start").contains("Day 1 of 5.")
   })
-}
-
-// Seats a player, and returns the line that gets their seat back.
-fn join_for_resume_line(name: Str) -> Text {
-  join(name).cut_text("during the game, type: ").1?.trim() else panic("no key was given")
 }
 
 test "a player who is cut off gets their seat back with their key" with scenarios {
   with_server(() => {
-    resume = join_for_resume_line("ann")
-    _ = join("bob")
+    (resume, _) = seat_both()
     _ = send("ann", "start")
     close("ann")
-    heard = receive("bob")
+    heard = receive("bo")
     expect heard.ends_with("ann is disconnected.\n") and not heard.contains(resume)
 
     expect send("again", resume).contains("Your turn, ann.")
@@ -193,20 +231,20 @@ test "a player who is cut off gets their seat back with their key" with scenario
 
 test "no part of a seat's key is heard by anyone else, from joining to the end" with scenarios {
   with_server(() => {
-    var heard = join("bob")
+    var heard = join("bo")
     resume = join_for_resume_line("ann")
     key = resume.words().last() else panic("the line ends with the key")
     expect key.size == 32 and not heard.contains(key)
 
-    heard += send("bob", "look\nstart\nwall 1")
+    heard += send("bo", "look\nstart\nwall 1")
     heard += join("cy") + send("thief", "resume yazd 0")
     _ = send("ann", "wall 1\n{resume}\n{key}")
     close("ann")
     _ = send("again", resume)
-    heard += send("bob", "pass")
+    heard += send("bo", "pass")
     wait(4m)
     _ = send("third", "{resume}\nquit")
-    heard += send("bob", "pass\n".repeat(5))
+    heard += pass_alone("bo", 5)
 
     for news in [
       "ann sits down", "disconnected", "connected again", "out of time", "is back", "game is over",
@@ -231,23 +269,19 @@ test "a wrong key gets no seat, and ends the connection" with scenarios {
 
 test "of several connections that resume one seat at once, only one keeps it" with scenarios {
   with_server(() => {
-    resume = join_for_resume_line("ann")
-    _ = join("bob")
-    _ = send("ann", "start")
+    (resume, _) = start_game()
     replies = simulate(only: [], () => tasks.map_index(3, i => send("c{i}", resume)))
     moved = "Your seat has moved to another connection.\n"
     expect receive("ann").ends_with(moved)
     expect replies.count(reply => reply.ends_with(moved)) == 2
-    expect not receive("bob").contains("disconnected")
+    expect not receive("bo").contains("disconnected")
   })
 }
 
 test "a game that everyone has left is kept for a quarter of an hour" with scenarios {
   with_server(() => {
-    resume = join_for_resume_line("ann")
-    _ = join("bob")
-    _ = send("ann", "start")
-    close("bob")
+    (resume, _) = start_game()
+    close("bo")
     close("ann")
     wait(14m)
     expect send("again", resume).contains("Day 1 of 5.")
@@ -261,24 +295,20 @@ test "a game that everyone has left is kept for a quarter of an hour" with scena
 
 test "a game that everyone has left isn't played out while they're gone" with scenarios {
   with_server(() => {
-    resume = join_for_resume_line("ann")
-    _ = join("bob")
-    _ = send("ann", "start")
-    for name in ["ann", "bob", "bob", "ann", "ann", "bob", "bob", "ann", "ann"] {
-      _ = send(name, "pass")
-    }
-
+    (resume, _) = start_game()
+    pass_days(1, 4)
+    play_all(["ann pass"])
     close("ann")
-    close("bob")  // He has the last move of the game.
+    close("bo")  // He has the last move of the game.
     wait(14m)
     shown = send("again", resume)
-    expect shown.contains("Day 5 of 5.") and shown.ends_with("Waiting for bob.\n")
+    expect shown.contains("Day 5 of 5.") and shown.ends_with("Waiting for bo.\n")
 
-    // Now that somebody is waiting for him, bob's clock runs again.
+    // Now that somebody is waiting for him, bo's clock runs again.
     wait(170s)
     expect receive("again") == ""
     wait(10s)
-    expect receive("again").starts_with("bob has run out of time.\n")
+    expect receive("again").starts_with("bo has run out of time.\n")
   })
 }
 
@@ -287,15 +317,15 @@ test "a player who stalls loses the turn after three minutes, and can come back"
     start_game()
     wait(170s)
     _ = send("ann", "look\nwater 9 9\nsell a")  // None of these buys any time.
-    expect receive("bob") == ""
+    expect receive("bo") == ""
     wait(10s)
-    heard = receive("bob")
-    expect heard.starts_with("ann has run out of time.\n") and heard.contains("Your turn, bob.")
+    heard = receive("bo")
+    expect heard.starts_with("ann has run out of time.\n") and heard.contains("Your turn, bo.")
 
     // The steward doesn't wait, until ann is back.
-    expect send("bob", "pass\nwall 1").ends_with("straw COLUMN | pass\n")
+    expect send("bo", "pass\nwall 1").ends_with("straw COLUMN | pass\n")
     expect send("ann", "pass").ends_with("ann is back.\nSorry. It isn't your turn.\n")
-    expect send("bob", "pass").ends_with("Waiting for ann.\n")
+    expect send("bo", "pass").ends_with("Waiting for ann.\n")
   })
 }
 
@@ -303,11 +333,11 @@ test "a player who stops reading doesn't hold up the game" with scenarios {
   with_server(() => {
     start_game()
     _ = write_bytes("ann", "rules\n".repeat(200), 0s)  // The replies are far more than 64 KB.
-    expect send("bob", "look").ends_with("Waiting for ann.\n")
+    expect send("bo", "look").ends_with("Waiting for ann.\n")
     wait(3m + 1s)  // The clock is looked at once a second.
-    heard = receive("bob")
-    expect heard.starts_with("ann is disconnected.\n") and heard.contains("Your turn, bob.")
-    expect send("bob", "pass\n".repeat(5)).contains("The game is over")
+    heard = receive("bo")
+    expect heard.starts_with("ann is disconnected.\n") and heard.contains("Your turn, bo.")
+    expect pass_alone("bo", 5).contains("The game is over")
   })
 }
 
@@ -316,8 +346,8 @@ test "a game pauses when everyone is away, however long the break" with scenario
     start_game()
     wait(5h)
     expect receive("ann").ends_with("Everyone is away, so the game is paused.\n")
-    shown = send("bob", "look")
-    expect shown.contains("Day 1 of 5.") and shown.contains("Your turn, bob.")
+    shown = send("bo", "look")
+    expect shown.contains("Day 1 of 5.") and shown.contains("Your turn, bo.")
   })
 }
 
@@ -326,20 +356,19 @@ test "the others can finish a game that a player has quit" with scenarios {
     start_game()
     expect send("ann", "quit") == "Goodbye.\n"
     close("ann")
-    expect receive("bob").contains("Your turn, bob.")
-    expect send("bob", "pass\n".repeat(5))
-      .ends_with("At the table: bob. To play again, type: start\n")
+    expect receive("bo").contains("Your turn, bo.")
+    expect pass_alone("bo", 5).ends_with("At the table: bo. To play again, type: start\n")
   })
 }
 
 test "a player who quits just as the game starts isn't waited for" with scenarios {
   with_server(() => {
-    players = ["ann", "bob"]
+    players = ["ann", "bo"]
     lines = ["quit", "start"]
-    for name in players { _ = join(name) }
+    seat_both()
     replies = simulate(only: [], () => tasks.map_index(2, i => send(players[i], lines[i])))
-    heard = replies[1] + receive("bob")
-    expect heard.contains("A game needs at least two players.") or heard.contains("Your turn, bob.")
+    heard = replies[1] + receive("bo")
+    expect heard.contains("A game needs at least two players.") or heard.contains("Your turn, bo.")
   })
 }
 
@@ -353,28 +382,17 @@ const shared_win: Str = """
 const seat_is_gone: Str = "Your seat is gone. To play again, type: join TABLE NAME\n"
 const wrong_key: Str = "Sorry. No seat at that table has that key.\n"
 
-// Sends a line on a connection that's new, and returns what follows the welcome.
-fn send_first(connection: Str, line: Str) -> Text {
-  send(connection, line).strip_prefix("{help.welcome}\n") else panic("the connection isn't new")
-}
-
 fn expect_wrong_key(connection: Str, line: Str) {
   reply = write_bytes(connection, "{line}\n", 1s)
   expect reply.bytes().utf8_lossy() == "{help.welcome}\n{wrong_key}"
   expect reply.is_closed()
 }
 
-// Starts a game for ann and bo, and returns their resume lines.
-fn start_with_keys() -> (Text, Text) {
-  lines = (join_for_resume_line("ann"), join_for_resume_line("bo"))
-  _ = send("ann", "start")
-  lines
-}
-
 // Both pass all winter, and ann is cut off before bo's last pass.
 fn end_without_ann() -> (Text, Text) {
-  lines = start_with_keys()
-  for name in ["ann", "bo", "bo", "ann", "ann", "bo", "bo", "ann", "ann"] { _ = send(name, "pass") }
+  lines = start_game()
+  pass_days(1, 4)
+  play_all(["ann pass"])
   close("ann")
   _ = receive("bo")
   expect send("bo", "pass").contains("\n{shared_win}At the table: bo.")
@@ -382,11 +400,13 @@ fn end_without_ann() -> (Text, Text) {
 }
 
 // The winner opens the game, the other quits, and the winner sells one block. Returns the result.
-fn win_alone(winner: Str, quitter: Str, quitter_name: Str) -> Text {
+fn win_alone(winner: Str, quitter: Str) -> Text {
   _ = send(winner, "water 1 1")
   _ = send(quitter, "quit")
-  heard = send(winner, "wall 1\npass\ncut 1 a\npass\npass\npass\npass\nsell a")
-  standings = "  {winner}: 60 coins\n  {quitter_name}: 0 coins\n"
+  _ = send(winner, "wall 1\npass\ncut 1 a")
+  pass_alone(winner, 4)
+  heard = send(winner, "sell a")
+  standings = "  {winner}: 60 coins\n  {quitter}: 0 coins\n"
   text = "== The game is over, with 0 blocks unsold.\n{standings}{winner} wins.\n"
   expect heard.contains(text)
   text
@@ -407,8 +427,8 @@ test "a player who was cut off at the end is told the result, and can join again
 
 test "players who quit can ask for the result again after their table has closed" with scenarios {
   with_server(() => {
-    (ann, bo) = start_with_keys()
-    won = win_alone("ann", "bo", "bo")
+    (ann, bo) = start_game()
+    won = win_alone("ann", "bo")
     _ = send("ann", "quit")
     expect send_first("again", bo) == won + seat_is_gone
     expect send("again", bo) == won + seat_is_gone
@@ -450,7 +470,7 @@ test "each key shows the last game that it finished" with scenarios {
     (ann, bo) = end_without_ann()
     new_ann = join_for_resume_line("ann")
     _ = send("bo", "start")
-    won = win_alone("bo", "ann", "ann")
+    won = win_alone("bo", "ann")
     expect send_first("reader", new_ann) == won + seat_is_gone
     expect send("reader", ann) == shared_win + seat_is_gone
     expect send("reader", bo) == "{won}bo is connected again.\nAt the table: bo.\n"
@@ -488,9 +508,9 @@ test "a key whose seat was given up before it finished a game has no result" wit
 
 test "a key that's used just as its game ends gets the result once" with scenarios {
   with_server(() => {
-    (ann, _) = start_with_keys()
+    (ann, _) = start_game()
     _ = send("ann", "quit")
-    _ = send("bo", "pass\n".repeat(4))
+    pass_alone("bo", 4)
     connections = ["again", "bo"]
     lines = [ann, "pass"]
     replies = simulate(only: [], () => tasks.map_index(2, i => send(connections[i], lines[i])))
@@ -600,8 +620,7 @@ test "people who join while computer players are being invited all get a seat" w
 
 test "a game with a computer player pauses, and is kept as it was" with scenarios {
   with_server(() => {
-    resume = join_for_resume_line("ann")
-    _ = send("ann", "invite zal hard\nstart")
+    resume = start_against(:hard)
     wait(3m)
     expect receive("ann").lines() == [
       "ann has run out of time.",
@@ -621,8 +640,7 @@ test "a game with a computer player pauses, and is kept as it was" with scenario
 
 test "a game with a computer player is gone 15 minutes after its person" with scenarios {
   with_server(() => {
-    resume = join_for_resume_line("ann")
-    _ = send("ann", "invite zal hard\nstart")
+    resume = start_against(:hard)
     wait(3m)
     _ = send("ann", "look\nquit")
     wait(15m)
@@ -646,8 +664,8 @@ test "a computer player and the steward each move for their own seat" with scena
 
 test "a computer player is in the result, and leaves with the last person" with scenarios {
   with_server(() => {
-    resume = join_for_resume_line("ann")
-    _ = send("ann", "invite zal easy\nstart\n{"pass\n".repeat(4)}")
+    resume = start_against(:easy)
+    pass_alone("ann", 4)
     heard = send("ann", "pass")
     invitation = "At the table: ann, zal (easy). To play again, type: start\n"
     expect heard.contains("\n  zal: ") and heard.contains("\n  ann: 0 coins\n")
@@ -663,15 +681,9 @@ test "a computer player is in the result, and leaves with the last person" with 
 const nothing_to_undo: Str = "Sorry. You have no move that can be taken back.\n"
 const ann_takes_back: Str = "ann takes back a move.\n"
 
-// Returns what `look` shows, without anything that had arrived before it.
-fn look(connection: Str) -> Text {
-  _ = receive(connection)
-  send(connection, "look")
-}
-
 test "a move can be taken back, and everyone is shown the board as it was" with scenarios {
   with_server(() => {
-    _ = start_with_keys()
+    start_game()
     (hers, his) = (look("ann"), look("bo"))
     expect hers.starts_with("\nDay 1 of 5.") and hers.count(": dry") == 4
     expect [6, 8, 10].any(supply => hers.contains("Channel: {supply} of {supply} measures"))
@@ -688,7 +700,7 @@ test "a move can be taken back, and everyone is shown the board as it was" with 
 
 test "the second try is final, and later moves can be taken back" with scenarios {
   with_server(() => {
-    _ = start_with_keys()
+    start_game()
     _ = send("ann", "water 1 4\nundo")
     expect send("ann", "undo") == nothing_to_undo
     _ = send("ann", "water 4 1")
@@ -705,7 +717,7 @@ test "the second try is final, and later moves can be taken back" with scenarios
 
 test "nobody takes back another's move, or their own once another has moved" with scenarios {
   with_server(() => {
-    _ = start_with_keys()
+    start_game()
     _ = send("ann", "wall 1")
     board = look("bo")
     expect send("bo", "undo") == nothing_to_undo and receive("ann") == ""
@@ -722,7 +734,7 @@ test "nobody takes back another's move, or their own once another has moved" wit
 
 test "a pass can be taken back after refusals and resuming, for a full turn" with scenarios {
   with_server(() => {
-    (resume, _) = start_with_keys()
+    (resume, _) = start_game()
     _ = send("ann", "pass")
     passed = checkpoint()
     expect send("ann", "wall 1") == "Sorry. It isn't your turn.\n"
@@ -743,7 +755,7 @@ test "a pass can be taken back after refusals and resuming, for a full turn" wit
 
 test "a computer player's moves are taken back with the person's" with scenarios {
   with_server(() => {
-    _ = send("ann", "join yazd ann\ninvite zal easy\nstart")
+    start_against(:easy)
     board = look("ann")
     expect send("ann", "wall 1").contains("zal fills pond 1 to depth 3.\n")
     expect send("ann", "undo") == ann_takes_back + board
@@ -754,20 +766,12 @@ test "a computer player's moves are taken back with the person's" with scenarios
   })
 }
 
-// Each moves in turn, as in "ann wall 1".
-fn play_all(moves: [Str]) {
-  for named in moves {
-    (name, move) = named.cut(' ')
-    expect not send(name, move else panic("a move follows the name")).contains("Sorry.")
-  }
-}
-
 test "a sale can be taken back, with its block, its buyer and its coins" with scenarios {
   with_server(() => {
-    _ = start_with_keys()
+    start_game()
     play_all(["ann wall 1", "bo water 2 1", "ann water 1 1", "bo pass", "ann pass"])
     play_all(["bo cut 2 b", "ann cut 1 a", "bo pass", "ann pass"])
-    play_all(["ann pass", "bo pass", "bo pass", "ann pass", "ann pass", "bo pass"])
+    pass_days(3, 5)
     board = look("bo")
     expect send("bo", "sell b").starts_with("bo sells 30 kg from column b for 60 coins.\n")
     expect send("bo", "undo") == "bo takes back a move.\n{board}"
@@ -778,7 +782,7 @@ test "a sale can be taken back, with its block, its buyer and its coins" with sc
 
 test "it's too late to take back a move once the steward has moved" with scenarios {
   with_server(() => {
-    _ = start_with_keys()
+    start_game()
     _ = send("bo", "quit")
     expect send("ann", "wall 1").contains("bo passes.\n")
     expect send("ann", "undo") == nothing_to_undo
@@ -791,12 +795,11 @@ test "it's too late to take back a move once the steward has moved" with scenari
 
 test "a move can't be taken back once the night's frost is known" with scenarios {
   with_server(() => {
-    _ = join("ann")
     if each(true, false) {
-      _ = send("ann", "invite zal easy\nstart")
+      start_against(:easy)
     } else {
-      _ = join("bo")
-      play_all(["ann start", "ann water 1 4", "bo pass"])
+      start_game()
+      play_all(["ann water 1 4", "bo pass"])
     }
 
     expect send("ann", "pass").contains("Night falls")
@@ -807,10 +810,10 @@ test "a move can't be taken back once the night's frost is known" with scenarios
 
 test "a move can be taken back after one market has opened, and its heat is undone" with scenarios {
   with_server(() => {
-    _ = start_with_keys()
+    start_game()
     play_all(["ann wall 1", "bo pass", "ann water 1 1", "ann pass"])
     play_all(["bo pass", "ann cut 1 a", "ann pass"])
-    play_all(["ann pass", "bo pass", "bo pass", "ann pass", "ann pass", "bo pass"])
+    pass_days(3, 5)
     board = look("ann")
     heard = send("ann", "pass")
     expect heard.contains("\nLate May: ") and heard.contains("[ann15]")
@@ -821,7 +824,7 @@ test "a move can be taken back after one market has opened, and its heat is undo
 
 test "taking back a move brings a player back, and can't be repeated for time" with scenarios {
   with_server(() => {
-    _ = send("ann", "join yazd ann\ninvite zal hard\nstart")
+    start_against(:hard)
     board = look("ann")
     _ = send("ann", "wall 1")
     wait(3m)
@@ -839,7 +842,7 @@ test "taking back a move brings a player back, and can't be repeated for time" w
 
 test "if the steward makes the second try, the next move can be taken back" with scenarios {
   with_server(() => {
-    _ = start_with_keys()
+    start_game()
     _ = send("ann", "wall 1\nundo")
     wait(3m + 1s)  // The clock is looked at once a second.
     expect send("ann", "undo").ends_with("ann is back.\n{nothing_to_undo}")
@@ -850,7 +853,7 @@ test "if the steward makes the second try, the next move can be taken back" with
 
 test "of a move and the taking back of the one before it, only the first counts" with scenarios {
   with_server(() => {
-    _ = start_with_keys()
+    start_game()
     _ = send("ann", "wall 1")
     connections = ["ann", "bo"]
     lines = ["undo", "wall 3"]
@@ -889,7 +892,7 @@ fn wait_for_pause() {
 
 test "a move isn't played if the game moves on as it brings its player back" with scenarios {
   with_server(() => {
-    _ = start_with_keys()
+    start_game()
     wait_for_pause()
     heard = send("ann", each("pass", "wall 1", "sell a"))
     expect heard.starts_with("ann is back.\nbo passes.\n\n== Night falls")
@@ -905,7 +908,7 @@ test "a move isn't played if the game moves on as it brings its player back" wit
 
 test "a move that brings its player back is judged as usual if nobody else moves" with scenarios {
   with_server(() => {
-    _ = start_with_keys()
+    start_game()
     wait_for_pause()
     if each(true, false) {
       expect send("bo", "sell a").ends_with("| pass\nSorry. Nobody buys ice in winter.\n")
@@ -919,8 +922,8 @@ test "a move that brings its player back is judged as usual if nobody else moves
 
 test "a game has moved on even if coming back ends it, and its result is kept" with scenarios {
   with_server(() => {
-    (resume, _) = start_with_keys()
-    for _ in 0..2 { play_all(["ann pass", "bo pass", "bo pass", "ann pass"]) }
+    (resume, _) = start_game()
+    pass_days(1, 4)
     wait_for_pause()
     invitation = "At the table: ann, bo. To play again, type: start\n"
     expect send("ann", "pass") == "ann is back.\nbo passes.\n\n{shared_win}{invitation}{moved_on}"
@@ -959,7 +962,7 @@ test "however long its player was away, a move is played before any other or not
   attempts: Attempts,
 ) with scenarios {
   with_server(() => {
-    for person in Person.all { _ = join(person.name) }
+    seat_both()
     if has_computer { _ = send("ann", "invite zal easy") }
     _ = send("ann", "start")
     for (stalls, typist, attempt) in attempts {
@@ -1026,14 +1029,14 @@ test "a full server doesn't give a silent player's place to a newcomer" with sce
 // Cuts ann and bo off as their game starts. This long after the start, one resumes on "again".
 // Returns ann's resume line.
 fn desert_and_resume(who: Person, delay: Duration) -> ignorable Text {
-  lines = Person.all.map(person => join_for_resume_line(person.name))
+  (hers, his) = seat_both()
   started = checkpoint()
   _ = send("ann", "start")
   for person in Person.all { close(person.name) }
   wait(delay - Duration.from_ms(checkpoint().at - started.at))
-  heard = send("again", lines[Int(who)])
+  heard = send("again", if who is :ann { hers } else { his })
   expect heard.contains("Workers: ann 3, bo 3\n") and not heard.contains("out of time")
-  lines[0]
+  hers
 }
 
 test "a turn that has only just run out in a deserted game gets three more minutes" with scenarios {
