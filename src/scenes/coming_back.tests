@@ -31,6 +31,20 @@ test "a move isn't played if the game moves on as it brings its player back" wit
   })
 }
 
+test "of two moves that are sent together, the second is played on the new day" with scenarios {
+  with_server(() => {
+    start_game()
+    wait_for_pause()
+    (first, rest) = send("ann", "pass\nwall 1").cut_text(moved_on)
+    expect first.starts_with("ann is back.\nbo passes.\n\n== Night falls")
+    expect movers_in(first) == ["bo", "bo"]
+
+    second = rest else panic("the pass is refused")
+    expect second.starts_with("ann raises the wall over pond 1 to height 1.\n\nDay 2 of 5.")
+    expect second.contains("Workers: ann 2, bo 0\n")
+  })
+}
+
 test "a move that brings its player back is judged as usual if nobody else moves" with scenarios {
   with_server(() => {
     start_game()

@@ -1,6 +1,7 @@
 // What keeps a connection open and what ends it: mistakes, long lines, silence and a shutdown.
 import server/listener
 import server/scenarios { checkpoint, close, send_sigterm, wait, write_bytes }
+import ../help
 import ../lobby { Shared }
 import ../talk
 import ./helpers { join, join_for_resume_line, receive, send, send_first, with_server }
@@ -33,12 +34,30 @@ test "a mistake is explained, and the connection stays open until quit" with sce
   })
 }
 
+test "a line can have 256 bytes before its newline, and no more" with scenarios {
+  with_server(() => {
+    expect send_first("reader", "help".pad_end(256)) == "{help.commands}\n"
+    reply = write_bytes("reader", "{"help".pad_end(257)}\n", 1s)
+    expect reply.bytes() == "That line was too long.\n"
+    expect reply.is_closed()
+  })
+}
+
 test "a line that's too long ends the connection" with scenarios {
   with_server(() => {
     _ = join("ann")
     reply = write_bytes("ann", "x".repeat(300), 1s)
     expect reply.bytes() == "That line was too long.\n"
     expect reply.is_closed()
+  })
+}
+
+test "telnet's keepalive bytes count as part of the next line" with scenarios {
+  with_server(() => {
+    _ = join("ann")
+    _ = write_bytes("ann", [0xff, 0xf1], 1s)
+    expect send("ann", "look") == "Sorry. That isn't a command. For a list, type: help\n"
+    expect send("ann", "look") == "At the table: ann.\n"
   })
 }
 

@@ -1,9 +1,11 @@
 // What the scenes in this folder share. A scene runs the real main on a simulated network and
 // clock, so a wait takes no time and a race can be repeated.
+import random
 import server/scenarios { write_bytes }
 import ../computer { Level }
 import ../help
 import ../main
+import ../weather { Year }
 
 pub type Person = ann | bo
 
@@ -19,8 +21,38 @@ pub const seat_is_gone: Str = "Your seat is gone. To play again, type: join TABL
 pub const too_few: Str =
   "Sorry. A game needs at least two players. To add one, type: invite NAME easy\n"
 
-pub fn with_server(scenario: fn()) {
-  scenarios.run(main.main, settings: ["--listen", "127.0.0.1:8090"], scenario)
+const flags = ["--listen", "127.0.0.1:8090"]
+
+pub fn with_server(scenario: fn()) { scenarios.run(main.main, settings: flags, scenario) }
+
+// Runs a server on which every game has the same weather, of the kind that's wanted.
+pub fn with_weather(is_wanted: fn(Year) -> Bool, scenario: fn()) {
+  seed = first_seed_for(is_wanted)
+  scenarios.run(() => serve_with_seed(seed), settings: flags, scenario)
+}
+
+fn first_seed_for(is_wanted: fn(Year) -> Bool) -> Size {
+  var seed = Size(0)
+  loop {
+    var dice = random.new(seed)
+    if is_wanted(weather.roll_year(edit dice)) { return seed }
+    seed += 1
+  }
+}
+
+fn serve_with_seed(seed: Size) -> u8 {
+  with Random = FixedSeed { seed } { main.main() }
+}
+
+// The lobby rolls a game's weather from one random number. Keys stay random.
+shared type FixedSeed { seed: Size }
+
+FixedSeed is Random {
+  fn below(self, n: Int) -> Int {
+    if n > 0 { @seed % n } else { 0 }
+  }
+
+  forward bytes
 }
 
 // Sends a line on the named connection, which stays open, and returns what arrives within a second.

@@ -1,7 +1,10 @@
-// Taking turns, with people and with computer players.
+// Taking turns, with people and with computer players, from the first day to the last market.
 import tasks
 import server/scenarios
-import ./helpers { join, pass_days, receive, send, start_game, too_few, with_server }
+import ./helpers {
+  join, look, pass_alone, pass_days, play_all, receive, send, start_game, too_few, with_server,
+  with_weather,
+}
 
 test "everyone hears a move, and the next player is shown the board" with scenarios {
   with_server(() => {
@@ -14,6 +17,16 @@ test "everyone hears a move, and the next player is shown the board" with scenar
     expect shown.starts_with("ann fills pond 1 to depth 2.\n\nDay 1 of 5.")
     expect shown.contains("1: ann water ~~ ") and shown.contains("Your turn, bo.")
     expect send("ann", "look").ends_with("Workers: ann 2, bo 3\nWaiting for bo.\n")
+  })
+}
+
+test "a badly written move is explained to its sender alone, even out of turn" with scenarios {
+  with_server(() => {
+    start_game()
+    expect send("bo", "wall") == "Sorry. Write it as: wall POND, as in: wall 1\n"
+    expect send("bo", "straw a b") == "Sorry. Write it as: straw COLUMN, as in: straw c\n"
+    expect send("bo", "sell") == "Sorry. Write it as: sell COLUMN, as in: sell c\n"
+    expect receive("ann") == ""
   })
 }
 
@@ -63,6 +76,55 @@ test "a computer player and the steward each move for their own seat" with scena
     expect heard.contains("height 1.\nzal fills pond 1 to depth 3.\nbo passes.\n\nDay 1 of 5.")
     expect heard.contains("Your turn, ann.")
   })
+}
+
+test "the last day of winter has no water and no odds, but a wall can be raised" with scenarios {
+  with_server(() => {
+    start_game()
+    play_all(["bo quit"])
+    pass_alone("ann", 4)
+    board = look("ann")
+    expect board.starts_with("\nDay 5 of 5.")
+    expect board.contains("  Wall  Ponds\n  [..]  1: dry             2: dry\n")
+    expect board.ends_with("\n  cut POND COLUMN... | straw COLUMN | pass\n")
+    expect send("ann", "water 1 1") == "Sorry. The channel hasn't that much water left.\n"
+    expect send("ann", "wall 1").contains("Workers: ann 2, bo 0\n")
+  })
+}
+
+test "in summer, the prompt offers the columns that can be sold from" with scenarios {
+  with_server(() => {
+    start_game()
+    play_all(["bo quit", "ann wall 1", "ann wall 1", "ann water 1 2", "ann cut 1 a c"])
+    expect pass_alone("ann", 4).ends_with("\n  sell COLUMN (a, c) | pass\n")
+    heard = send("ann", "sell a")
+    expect heard.contains("\n\nEarly May: 1 buyer at 2 a kg.")
+    expect heard.ends_with("\n  sell COLUMN (c) | pass\n")
+  })
+}
+
+test "nothing melts after the last market, and what's left is unsold" with scenarios {
+  with_weather(
+    year => year.days[0].frost == 6 and year.heats == [1, 1, 1, 2, 2],
+    () => {
+      start_game()
+      play_all(["bo quit", "ann wall 1", "ann wall 1", "ann water 1 3", "ann cut 1 a"])
+      play_all(["ann straw a", "ann straw a", "ann straw a"])
+      pass_alone("ann", 8)
+      board = look("ann")
+      expect board.starts_with("\nLate July: 6 buyers at 9 a kg. This is the last market.\n")
+      expect board.contains("[ann02]") and board.count("[") == 1
+      expect send("ann", "pass").lines() == [
+        "ann passes.",
+        "",
+        "== The game is over, with 1 block unsold.",
+        "  ann: 0 coins",
+        "  bo: 0 coins",
+        "ann and bo share the win.",
+        "At the table: ann. To play again, type: start",
+      ]
+    },
+  )
 }
 
 test "a table can play again when its game is over" with scenarios {

@@ -19,6 +19,18 @@ test "players at a table see each other come and go, and other tables don't" wit
   })
 }
 
+test "a badly written join or resume is explained, and can be tried again" with scenarios {
+  with_server(() => {
+    expect send_first("new", "join yazd") == "Sorry. Write it as: join TABLE NAME\n"
+    expect send("new", "resume yazd") == "Sorry. Write it as: resume TABLE KEY\n"
+    for line in ["resume y@zd 0", "join yazd abcdefghijklm"] {
+      expect send("new", line) == "Sorry. A name is 1 to 12 letters or digits.\n"
+    }
+
+    expect send("new", "join yazd abcdefghijkl").starts_with("abcdefghijkl sits down.")
+  })
+}
+
 test "of six players who join at once, four get a seat" with scenarios {
   with_server(() => {
     replies = simulate(only: [], () => tasks.map_index(6, i => join("p{i}")))
