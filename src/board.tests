@@ -1,5 +1,5 @@
 import random
-import ./fixtures { steady_year }
+import ./fixtures { game_after, longest_names, make_moves, pass_until, steady_year }
 import ./game { Move }
 import ./players { PlayerCount }
 import ./weather { Day }
@@ -18,14 +18,8 @@ const opening: List<Move> = [
   :water(0, 4),
 ]
 
-fn after_opening() -> Game {
-  var game = Game.new(2, steady_year(6))
-  for move in opening { _ = game.play(game.turn, move) }
-  game
-}
-
 test "the winter board" {
-  expect draw(after_opening(), names) == """
+  expect draw(game_after(opening), names) == """
     Day 2 of 5. Channel: 4 of 8 measures left. Tonight: clear.
       Wall  Ponds                                 Freezes (in 6) at depth 1 2 3 4
       [#.]  1: bo water ~~~~   2: dry                                     6 6 5 3
@@ -41,8 +35,8 @@ test "the winter board" {
 }
 
 test "the summer board" {
-  var game = after_opening()
-  while game.phase != :summer(:late_may) { _ = game.play(game.turn, :pass) }
+  var game = game_after(opening)
+  pass_until(edit game, :summer(:late_may))
   _ = game.play(0, :sell(2))
   expect draw(game, names) == """
     Late May: 3 buyers at 3 a kg. Heat ahead: 1. Prices to come: 4, 5, 7, 9.
@@ -61,7 +55,7 @@ test "the board shows each day's own supply and sky, and each market's own heat"
   year.days[2] = Day { flow: 5, sky: :cloudy, frost: 6 }
   year.heats = [1, 2, 1, 3, 2]
   var game = Game.new(2, year), headings = List<Text>()
-  for move in opening { _ = game.play(game.turn, move) }
+  make_moves(edit game, opening)
   while game.phase is not :over {
     headings.push_unique(draw(game, names).lines()[0])
     _ = game.play(game.turn, :pass)
@@ -94,8 +88,6 @@ test "the board gives nothing away about tonight's frost" {
   expect draw(mild, names) == draw(bitter, names)
 }
 
-const long_names: List<Name> = ["annannannann", "bobbobbobbob", "cyruscyruscy", "daradaradara"]
-
 // Each player makes all the ice they can, keeps it in a column of their own, and sells it.
 fn thrifty_move(game: Game) -> Move {
   if game.phase is :summer(_) { return game.steward_move() }
@@ -112,7 +104,7 @@ test "the board fits 80 columns when four players with long names are all rich" 
   }
 
   expect game.phase is not :over
-  expect draw(game, long_names).lines().filter(line => line.size > 80) == []
+  expect draw(game, longest_names).lines().filter(line => line.size > 80) == []
 }
 
 test "every board of a well played game fits 80 columns" (players: PlayerCount, seed: u32) {
@@ -122,7 +114,7 @@ test "every board of a well played game fits 80 columns" (players: PlayerCount, 
 
   var game = Game.new(players, year)
   while game.phase is not :over {
-    expect draw(game, long_names[..players]).lines().filter(line => line.size > 80) == []
+    expect draw(game, longest_names[..players]).lines().filter(line => line.size > 80) == []
     _ = game.play(game.turn, thrifty_move(game))
   }
 }

@@ -1,14 +1,4 @@
-import ./fixtures { steady_year }
-import ./weather { Flow, Frost }
-
-// Starts a game for two, and makes each move for whoever has the turn.
-fn game_after(moves: [Move], flow: Flow = 4, frost: Frost = 6) -> Game {
-  var year = steady_year(frost)
-  year.days[0].flow = flow
-  var current = Game.new(2, year)
-  for move in moves { _ = current.play(current.turn, move) }
-  current
-}
+import ./fixtures { game_after, pass_until }
 
 test "it fills the lowest dry pond 3 deep, or with what's left" {
   expect choose(game_after([:pass])) == :water(0, 3)
@@ -41,6 +31,6 @@ test "it cuts its own lowest pond first, and stacks each block on the shortest c
 test "in summer it sells its leftmost uncovered block" {
   var current = game_after([:water(0, 1), :water(1, 3), :pass, :pass, :cut(1, [0, 2, 4])])
   _ = current.play(0, :cut(0, [0]))
-  while current.phase is :winter(_) { _ = current.play(current.turn, :pass) }
+  pass_until(edit current, :summer(:early_may))
   expect current.turn == 1 and choose(current) == :sell(2)
 }

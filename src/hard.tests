@@ -1,21 +1,12 @@
 import random
-import ./fixtures { steady_year }
+import ./fixtures { game_after, pass_until }
 import ./game { Phase, last_market }
 import ./pit { Weight }
 import ./players { Player, PlayerCount }
 
-// Starts a game for two, and makes each move for whoever has the turn.
-fn game_after(moves: [Move], first_sky: Sky = :clear) -> Game {
-  var year = steady_year(6)
-  year.days[0].sky = first_sky
-  var current = Game.new(2, year)
-  for move in moves { _ = current.play(current.turn, move) }
-  current
-}
-
 test "it fills a pond deeper when the odds of freezing are better" {
-  expect choose(game_after([], :cloudy)) is :water(_, 1 | 2)
-  expect choose(game_after([:wall(2), :wall(2)], :clear)) is :water(2 | 3, 4)
+  expect choose(game_after([], sky: :cloudy)) is :water(_, 1 | 2)
+  expect choose(game_after([:wall(2), :wall(2)], sky: :clear)) is :water(2 | 3, 4)
 }
 
 test "it raises the wall over its own water, and not a rival's" {
@@ -25,7 +16,7 @@ test "it raises the wall over its own water, and not a rival's" {
 
 test "it packs straw round its ice, holds it past the first market, and sells it for more" {
   var current = game_after([:water(0, 3), :pass, :pass]), made = List<(Phase, Move)>()
-  while current.phase is not :winter(4) { _ = current.play(current.turn, :pass) }
+  pass_until(edit current, :winter(4))
   while current.phase is not :over {
     move: Move = if current.turn == 0 { choose(current) } else { :pass }
     if current.turn == 0 { made.push((current.phase, move)) }

@@ -2,7 +2,7 @@
 // and calls none of the game's code.
 import random
 import ./board
-import ./command { Name }
+import ./fixtures { longest_names }
 import ./game { Game, Move }
 import ./narration
 import ./players { PlayerCount }
@@ -158,8 +158,6 @@ fn any_move(edit dice: random.Rng, players: Int) -> Move {
     else => :cut(place, List.filled_by(dice.below(5), _ => Size(dice.below(2 * players + 2))))
   }
 }
-
-const longest_names: List<Name> = ["annannannann", "bobbobbobbob", "cyruscyruscy", "daradaradara"]
 
 test "a game agrees with the model, move by move" (players: PlayerCount, seed: u32) {
   var dice = random.new(seed)

@@ -1,6 +1,6 @@
-// Builds a pit of five columns from each stack's owners, from the floor up.
-fn pit_of(stacks: [List<Player>]) -> Pit {
-  var pit = Pit.new(2)
+// Builds a pit of fresh blocks from each stack's owners, from the floor up.
+pub fn pit_of(stacks: [List<Player>], players: PlayerCount = 2) -> Pit {
+  var pit = Pit.new(players)
   for column, owners in stacks {
     for owner in owners { pit.stack(owner, column) }
   }
@@ -8,14 +8,9 @@ fn pit_of(stacks: [List<Player>]) -> Pit {
   pit
 }
 
-// Builds a pit from each stack's owners and weights, from the floor up.
-pub fn pit_holding(players: PlayerCount, stacks: [List<(Player, Weight)>]) -> Pit {
-  var pit = Pit.new(players)
-  for column, blocks in stacks {
-    pit.stacks[column].blocks = blocks.map(((owner, kg)) => Block { owner, kg })
-  }
-
-  pit
+// No other module's tests can change a block themselves.
+pub fn set_weight(edit pit: Pit, column: Size, level: Size, kg: Weight) {
+  pit.stacks[column].blocks[level].kg = kg
 }
 
 fn Pit.weights(self) -> List<List<Int>> {
@@ -49,7 +44,7 @@ test "straw outlasts a sale, the heat and the last block in its column" {
 
 test "a block that melts away covers its neighbors until then, and those above it settle" {
   var pit = pit_of([[0, 1], [0, 0], [0]])
-  pit.stacks[0].blocks[0].kg = 2
+  set_weight(edit pit, column: 0, level: 0, kg: 2)
   pit.melt(1)
   expect pit.weights() == [[20], [30, 20], [20], [], []]
   expect pit.stacks[0].blocks[0].owner == 1

@@ -1,4 +1,4 @@
-import ./fixtures { busy_move, steady_year }
+import ./fixtures { busy_move, movers_in, steady_year }
 import ./weather { Frost }
 
 type Step = join | start | move | pass | disconnect | resume | quit | look | stall | undo
@@ -222,13 +222,9 @@ type Change = person(Player, Step) | invite(Player, Level) | dismiss(Player)
 
 const computer_names: List<Name> = ["zal", "sam", "kay", "tus"]
 
-// Every move is told in a line that begins with its player's name and one of these.
-const verbs = ["fills", "raises", "cuts", "packs", "sells", "passes"]
-
 fn has_computer_moved(mail: [Message]) -> Bool {
-  mail.any(message => computer_names.any(name => {
-    verbs.any(verb => message.text.starts_with("{name} {verb}"))
-  }))
+  movers = mail.flat_map(message => movers_in(message.text))
+  computer_names.any(name => movers.has(name))
 }
 
 test "however people come and go, computer players only play along" (
@@ -364,11 +360,10 @@ fn note_news(edit history: List<Happened>, heard: Str, typed: Happened?) {
   for line in heard.lines() {
     if line.starts_with("== Night falls") { history.push(:night) }
     if line.contains("buyers come to the dome") { history.push(:market) }
+    movers = movers_in(line)
     for who, name in names {
       if line == "{name} takes back a move." { history.push(:took_back(who)) }
-      if verbs.any(verb => line.starts_with("{name} {verb}")) {
-        history.push(untold.take() else :steward(who))
-      }
+      if movers.has(name) { history.push(untold.take() else :steward(who)) }
     }
   }
 }

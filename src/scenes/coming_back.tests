@@ -1,5 +1,6 @@
 // What becomes of a move that brings back a player who was away.
 import server/scenarios { wait }
+import ../fixtures { movers_in }
 import ./helpers {
   Person, look, pass_days, receive, seat_both, send, send_first, shared_win, start_game,
   with_server,
@@ -68,17 +69,6 @@ test "a game has moved on even if coming back ends it, and its result is kept" w
     expect send("ann", "pass") == "ann is back.\nbo passes.\n\n{shared_win}{invitation}{moved_on}"
     expect send_first("again", resume).starts_with(shared_win)
   })
-}
-
-// Returns who made each of the moves that were heard.
-fn movers_in(heard: Str) -> List<Text> {
-  var movers = List<Text>()
-  for line in heard.lines() {
-    [name, verb, ..] = line.words().list() else continue
-    if verb is "fills" | "raises" | "cuts" | "packs" | "sells" | "passes." { movers.push(name) }
-  }
-
-  movers
 }
 
 table Attempt | line: Str {
