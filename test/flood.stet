@@ -1,21 +1,15 @@
 // Finishes one game more than the built server keeps results for, each with four new players whose
-// names are as long as they can be. The program's path is in PROGRAM, and a free port in PORT.
-import exec
+// names are as long as they can be.
 import net
-import settings
 import tasks
+import ./support/harness { ask, start_server }
 
 const results_kept = 10_000
 const names = ["annannannann", "bobbobbobbob", "cycycycycycy", "daradaradara"]
 
 fn main() {
-  program = Env.get("PROGRAM") else panic("PROGRAM isn't set")
-  port = settings.port("PORT") else panic("PORT isn't set")
-  command = exec.any_program(program, ["--listen", "127.0.0.1:{port}"])
-  :started(server) = exec.start(command, exec.Start { output: :pipe, error: :inherit })
-    else panic("the server didn't start")
-  if Exec.stream(server, :output)?.next() is none { panic("the server didn't start") }
-
+  server = start_server()
+  port = server.port
   first = play(port, 0)
   second = play(port, 1)
   _ = tasks.map_index(results_kept - 2, max_tasks: 16, i => play(port, 2 + i))
@@ -24,18 +18,7 @@ fn main() {
   last = play(port, results_kept)
   if has_result(port, first) { panic("the oldest result didn't make way") }
   if not has_result(port, second) or not has_result(port, last) { panic("a result was lost") }
-  if exec.stop(server, :term, 10s) is not :exited(0) { panic("the server didn't stop cleanly") }
-}
-
-// Sends some lines, and returns all that arrives until the server hangs up or has said `until`.
-fn ask(socket: net.Conn, lines: Str, until: Str) -> Text {
-  socket.add("{lines}\n".bytes)
-  var heard = ""
-  while not (heard.contains(until) and heard.ends_with("\n")) {
-    heard.add((socket.next() else break).utf8_lossy())
-  }
-
-  heard
+  server.stop()
 }
 
 // All but the first player quit, and she passes all winter. Returns her resume line.
@@ -46,8 +29,8 @@ fn play(port: net.Port, table_number: Int) -> Text {
     replies.push(ask(sockets[seat], "join t{table_number.zero_pad(11)} {name}", "type: resume"))
   }
 
-  _ = ask(sockets[0], "start", "Your turn")
-  for socket in sockets[1..] { _ = ask(socket, "quit", "Goodbye.") }
+  ask(sockets[0], "start", "Your turn")
+  for socket in sockets[1..] { ask(socket, "quit", "Goodbye.") }
   heard = ask(sockets[0], "pass\n".repeat(5) + "quit", "Goodbye.")
   if not heard.contains("share the win.") { panic("the game didn't end") }
   replies[0].cut_text("during the game, type: ").1?.trim() else panic("no key was given")

@@ -1,21 +1,15 @@
 // Plays many whole games at once against the built server, over real sockets, while another client
-// floods it and reads nothing. The program's path is in PROGRAM, and a free port in PORT.
-import exec
+// floods it and reads nothing.
 import net
-import settings
 import tasks
+import ./support/harness { start_server }
 
 const tables = 50
 const names = ["ann", "bob", "cy", "dara"]
 
 fn main() {
-  program = Env.get("PROGRAM") else panic("PROGRAM isn't set")
-  port = settings.port("PORT") else panic("PORT isn't set")
-  command = exec.any_program(program, ["--listen", "127.0.0.1:{port}"])
-  :started(server) = exec.start(command, exec.Start { output: :pipe, error: :inherit })
-    else panic("the server didn't start")
-  if Exec.stream(server, :output)?.next() is none { panic("the server didn't start") }
-
+  server = start_server()
+  port = server.port
   flooder = net.connect("127.0.0.1", port)
   flooder.add("rules\n".repeat(5000).bytes)
 
@@ -27,7 +21,7 @@ fn main() {
   }
 
   if endings.all(ending => ending.contains("ann: 0 coins")) { panic("no ice was sold") }
-  if exec.stop(server, :term, 10s) is not :exited(0) { panic("the server didn't stop cleanly") }
+  server.stop()
 }
 
 // Plays one seat to the end of its game, and returns the final standings.
