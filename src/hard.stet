@@ -7,14 +7,13 @@ import ./pit { max_straw }
 import ./weather { Sky, die_sides, winter_days }
 import ./yard { Depth, Height, freezing_odds, max_depth, max_wall_height, ponds_per_wall }
 
-// What each thing is worth to it, in points that were tuned by play.
+// What winter work is worth to it, in points that were tuned by play.
 const per_block_frozen = 100
 const per_pond_frozen = -40   // It takes a worker to cut.
 const per_measure_drawn = 20  // No rival can have it.
 const per_block_cut = 80      // Ice can wait in its pond, but the channel's water can't.
 const per_night_shaded = 10
 const per_bale = 5
-const per_sure_win = 1  // Nothing else scores in summer.
 
 // Returns a move for the player who has the turn. It plays on in whatever weather `current` has, so
 // that must only be what has been announced.
@@ -24,27 +23,22 @@ pub fn choose(current: Game) -> Move {
   claim never panics
   claim terminates
 
-  moves = options(current)
-  var most_points = 0
-  for move in moves { most_points = max(most_points, points_for(current, move)) }
+  // A sure win comes first, and then the winter work that scores most. Playing on decides among the
+  // moves that are left, and the first of them takes a tie.
+  var moves = options(current)
+  if current.phase is :summer(:late_july) { prefer_sure_wins(edit moves, current) }
+  if current.forecast() is some(sky) { prefer_most_points(edit moves, current, sky) }
+  moves.max_by(move => final_lead(current, move)) else panic("there's always a move left")
+}
 
-  var best = Move.pass, best_lead = Int.min_value()
-  for move in moves {
-    if points_for(current, move) < most_points { continue }
-    lead = final_lead(current, move)
-    if lead > best_lead {
-      best = move
-      best_lead = lead
-    }
-  }
-
-  best
+spec fn can_choose_from(current: Game, moves: [Move]) -> Bool {
+  not moves.is_empty() and every move in moves { game.is_allowed(current, current.turn, move) }
 }
 
 // Lists the legal moves that it considers.
 fn options(current: Game) -> List<Move> {
   proved require game.is_under_way(current)
-  claim every move in result { game.is_allowed(current, current.turn, move) }
+  claim can_choose_from(current, result)
   claim never panics
 
   var moves: List<Move> = [:pass]
@@ -88,22 +82,14 @@ fn stackings(blocks: Depth, width: Size) -> List<List<Size>> {
   ways
 }
 
-// Once the last night has fallen, all moves but a sure win score the same, and so are played out.
-fn points_for(current: Game, move: Move) -> Int {
-  proved require game.is_playable(current) and game.is_allowed(current, current.turn, move)
+// Keeps just the moves that win for sure, if there are any.
+fn prefer_sure_wins(edit moves: List<Move>, current: Game) {
+  proved require game.is_playable(current) and can_choose_from(current, moves)
+  claim can_choose_from(current, moves)
   claim never panics
 
-  if current.phase is :summer(:late_july) and is_sure_win(current, move) { return per_sure_win }
-  sky = current.forecast() else return 0
-  match move {
-    :water(pond, depth) => {
-      expected_points(depth, current.yard.shade(pond), sky) + per_measure_drawn * depth
-    }
-    :wall(pond) => wall_points(current, pond, sky)
-    :cut(_, columns) => per_block_cut * columns.size
-    :straw(_) => per_bale
-    :sell(_) | :pass => 0
-  }
+  wins = moves.filter(move => is_sure_win(current, move))
+  if not wins.is_empty() { moves = wins }
 }
 
 // Whether the player can win outright by this move and more of their own in this round, with no
@@ -132,13 +118,42 @@ fn is_sure_win(current: Game, move: Move) -> Bool {
   false
 }
 
-fn after_move(take position: Game, move: Move) -> Game {
-  proved require game.is_playable(position) and game.is_allowed(position, position.turn, move)
-  claim game.is_playable(result) and game.moves_left(result) < game.moves_left(old position)
+// Keeps just the moves that score most, with a night of this sky to come.
+fn prefer_most_points(edit moves: List<Move>, current: Game, sky: Sky) {
+  proved require current.phase is :winter(_) and can_choose_from(current, moves)
+  claim can_choose_from(current, moves)
   claim never panics
 
-  _ = position.play(position.turn, move) catch why { panic("a legal move was refused: {why.name}") }
-  position
+  var best = List<Move>(), most_points = Int.min_value()
+  for done, move in moves {
+    invariant if done == 0 { most_points == Int.min_value() } else { not best.is_empty() }
+
+    points = points_for(current, move, sky)
+    if points > most_points {
+      best.clear()
+      most_points = points
+    }
+
+    if points == most_points { best.push(move) }
+  }
+
+  moves = best
+}
+
+// What a job is worth, with a night of this sky to come.
+fn points_for(current: Game, move: Move, sky: Sky) -> Int {
+  proved require current.phase is :winter(_) and game.is_allowed(current, current.turn, move)
+  claim never panics
+
+  match move {
+    :water(pond, depth) => {
+      expected_points(depth, current.yard.shade(pond), sky) + per_measure_drawn * depth
+    }
+    :wall(pond) => wall_points(current, pond, sky)
+    :cut(_, columns) => per_block_cut * columns.size
+    :straw(_) => per_bale
+    :sell(_) | :pass => 0
+  }
 }
 
 // What a pond of water is worth, by its odds of freezing tonight.
@@ -182,4 +197,13 @@ fn final_lead(current: Game, move: Move) -> Int {
   }
 
   trial.coins[current.turn] - best_rival
+}
+
+fn after_move(take position: Game, move: Move) -> Game {
+  proved require game.is_playable(position) and game.is_allowed(position, position.turn, move)
+  claim game.is_playable(result) and game.moves_left(result) < game.moves_left(old position)
+  claim never panics
+
+  _ = position.play(position.turn, move) catch why { panic("a legal move was refused: {why.name}") }
+  position
 }
