@@ -1,0 +1,45 @@
+// What the people at the table are shown and told.
+part of room
+
+pub fn Room.look(self, edit mail: List<Message>, client: ClientId) {
+  game = @game else return mail.push(Message { to: client, text: @roll_call() })
+  mail.push(Message { to: client, text: @view(game, @seat_of(client)) })
+}
+
+// Shows the board to the player who has the turn, and to everyone if a round has just begun.
+fn Room.show_turn(edit self, edit mail: List<Message>) {
+  game = @game else panic("there are only turns in a game")
+  is_new_round = replace(edit @last_shown, game.phase) != game.phase
+  for player, seat in @seats {
+    to = seat.client else continue
+    sees_board = is_new_round or player == game.turn
+    text = if sees_board { @view(game, player) } else { @status(game, player) }
+    mail.push(Message { to, text })
+  }
+}
+
+fn Room.view(self, game: Game, player: Player) -> Text {
+  "\n{board.draw(game, @names())}\n{@status(game, player)}"
+}
+
+fn Room.status(self, game: Game, player: Player) -> Text {
+  if player == game.turn { return narration.prompt(game, @names()) }
+  "Waiting for {@seats[game.turn].name}."
+}
+
+fn Room.names(self) -> List<Name> { @seats.map(seat => seat.name) }
+
+fn Room.roll_call(self) -> Text {
+  listed = @seats.map(seat => match seat.occupant {
+    :person(_) => "{seat.name}"
+    :computer(level) => "{seat.name} ({level.name})"
+  })
+
+  "At the table: {listed.join(", ")}."
+}
+
+fn Room.tell_all(self, edit mail: List<Message>, text: Str) {
+  for seat in @seats {
+    if seat.client is some(to) { mail.push(Message { to, text }) }
+  }
+}

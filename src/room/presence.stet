@@ -1,0 +1,116 @@
+// How people leave a game and come back to it. A game is paused if every person is away, and
+// deserted if none of them is connected.
+part of room
+
+fn Room.is_everyone_away(self) -> Bool { @seats.all(seat => seat.is_computer() or seat.is_away) }
+
+fn Room.is_everyone_disconnected(self) -> Bool { @seats.all(seat => seat.client is none) }
+
+pub fn Room.disconnect(edit self, edit mail: List<Message>, client: ClientId, now: MonotonicTime) {
+  claim if is_deserted(self) { @deserted_since == now }
+
+  player = @seat_of(client)
+  if @game is none {
+    @remove_seat(edit mail, player)
+  } else {
+    @seats[player].client = none
+    @tell_all(edit mail, "{@seats[player].name} is disconnected.")
+    if @is_everyone_disconnected() { @deserted_since = now }
+  }
+}
+
+pub fn Room.quit(edit self, edit mail: List<Message>, client: ClientId, now: MonotonicTime) {
+  claim before Room.make_move(_, _, mover, _) {
+    is_automatic(old self, mover) or sits_at(old self, mover, client)
+  }
+
+  claim every player in 0..@seats.size {
+    not is_away(self, player) or is_away(old self, player) or sits_at(old self, player, client)
+  }
+
+  claim @game is none or is_away(self, (old self).seat_of(client))
+  claim gives_a_full_turn(old self, self, now)
+
+  player = @seat_of(client)
+  if @game is not none and not @seats[player].is_away { @mark_away(edit mail, player, now) }
+}
+
+fn Room.mark_away(edit self, edit mail: List<Message>, player: Player, now: MonotonicTime) {
+  require not @seats[player].is_computer()
+  claim @game is none or is_away(self, player)
+  claim before Room.make_move(_, _, mover, _) { is_automatic(old self, mover) or mover == player }
+  claim if is_paused(self) { Room.make_move never called }
+
+  @seats[player].is_away = true
+  @tell_all(edit mail, "The steward moves for {@seats[player].name} until they type: look")
+  if @game?.turn == player { @begin_turn(edit mail, now) }
+}
+
+// Gives a player who was away their moves back. This adds no time to a turn that's running.
+// Returns whether it let the steward or a computer player move.
+pub fn Room.mark_present(
+  edit self,
+  edit mail: List<Message>,
+  client: ClientId,
+  now: MonotonicTime,
+) -> ignorable Bool {
+  claim not is_away(self, (old self).seat_of(client))
+  claim gives_a_full_turn(old self, self, now)
+  claim if waits_fairly(old self) { result == (Room.make_move called) }
+
+  player = @seat_of(client)
+  if not replace(edit @seats[player].is_away, false) { return false }
+  @tell_all(edit mail, "{@seats[player].name} is back.")
+  before = @game
+  if @deadline is none { @begin_turn(edit mail, now) }
+  @game != before
+}
+
+// Moves the seat that has this key to a new connection. Returns the old one if it's still open,
+// which it is when a network has dropped it without a word.
+pub fn Room.resume(
+  edit self,
+  edit mail: List<Message>,
+  client: ClientId,
+  key: SeatKey,
+  now: MonotonicTime,
+) -> ClientId? {
+  // A key gets its own seat and no other, and a wrong one changes nothing.
+  claim succeeds == (old @seats).any(seat => seat.occupant == :person(key))
+  claim every player, seat in @seats {
+    seat == (old @seats)[player] or (seat.occupant == :person(key) and seat.client == client)
+  }
+
+  claim if succeeds {
+    @seats.any(seat => seat.occupant == :person(key) and seat.client == client)
+  }
+
+  claim if fails { self == old self and mail == old mail }
+  claim gives_a_full_turn(old self, self, now)
+
+  // Nobody comes back to a deserted game and finds that its turn is already lost. (The last test
+  // only leaves out the latest time that there is, to which nothing can be added.)
+  claim if succeeds and waits_fairly(old self) and is_deserted(old self) and now < now + 3m {
+    if @deadline is some(due) { now < due }
+  }
+
+  // Such a turn gets three more minutes if it has run out. No other running clock is touched.
+  spec has_run_out = is_deserted(old self) and not (old @deadline is some(due) and now < due)
+  claim if succeeds and has_run_out and not is_paused(old self) {
+    @deadline == now + 3m
+  } else {
+    old @deadline is none or @deadline == old @deadline
+  }
+
+  player = @seats.find_where(seat => seat.has_key(key)) else fail Refusal.wrong_key
+
+  // The turn may have run out while nobody was connected, and so lately that its clock still runs.
+  needs_time = @deadline is none or (@is_everyone_disconnected() and @is_overdue(now))
+  if @game is not none and needs_time and not @is_everyone_away() { @deadline = now + turn_time }
+
+  previous = replace(edit @seats[player].client, client)
+  @deserted_since = none
+  @tell_all(edit mail, "{@seats[player].name} is connected again.")
+  @look(edit mail, client)
+  previous
+}

@@ -1,0 +1,192 @@
+// A game from its start to its end: the moves that people type, and those that are made for them.
+part of room
+
+pub fn Room.start(edit self, edit mail: List<Message>, year: Year, now: MonotonicTime) {
+  claim succeeds == (old @game is none and 2 <= (old @seats).size <= 4)
+  claim gives_a_full_turn(old self, self, now)
+
+  if @game is not none { fail Refusal.game_under_way }
+  @game = Game.new(PlayerCount.of(@seats.size) else fail Refusal.too_few_players, year)
+  @tell_all(edit mail, "\n== Winter begins. {@roll_call()}")
+  @begin_turn(edit mail, now)
+}
+
+pub fn Room.play(
+  edit self,
+  edit mail: List<Message>,
+  client: ClientId,
+  move: Move,
+  now: MonotonicTime,
+) {
+  claim before Room.make_move(_, _, mover, made) {
+    is_automatic(old self, mover) or (sits_at(old self, mover, client) and made == move)
+  }
+
+  claim before Room.make_move(_, _, mover, _) {
+    not (is_computer(old self, mover) and is_paused(old self))
+  }
+
+  // A legal move is made, and the next player gets a full three minutes.
+  claim succeeds
+    == (old @game is some(current) and game.is_allowed(current, (old self).seat_of(client), move))
+  claim if succeeds {
+    Room.make_move called and (@deadline is none or @deadline == now + 3m)
+  }
+
+  // This move can then be taken back, unless it's a second try or the steward has moved after it.
+  // No earlier one can.
+  claim if succeeds and @last_move is :revocable(before) { before == old @game }
+  claim if succeeds and @game is not none and not is_away(old self, (old self).seat_of(client)) {
+    has_steward_moved = any Room.make_move(_, _, mover, _) returned _ { is_away(old self, mover) }
+    (@last_move is :revocable(_)) == not (old @last_move is :taken_back or has_steward_moved)
+  }
+
+  claim if fails { self == old self and mail == old mail }
+
+  before = @game else fail Refusal.no_game
+  is_second_try = @last_move is :taken_back
+  @make_move(edit mail, @seat_of(client), move)
+  if not is_second_try { @last_move = :revocable(before) }
+  @begin_turn(edit mail, now)
+}
+
+// Claims name this and not Game.play, which a hard player also calls to try moves on its own copy.
+fn Room.make_move(edit self, edit mail: List<Message>, player: Player, move: Move) {
+  claim before Game.play(played, mover, made) {
+    played == old @game and mover == player and made == move
+  }
+
+  claim if succeeds { Game.play.calls.size == 1 }
+  claim every other in 0..@seats.size {
+    if other != player and has_winter_work(old self, other) { has_winter_work(self, other) }
+  }
+
+  claim succeeds == (old @game is some(current) and game.is_allowed(current, player, move))
+  claim @seats == old @seats and @deadline == old @deadline
+  claim if fails { self == old self and mail == old mail }
+  claim if succeeds {
+    @game is some(now)
+      and old @game is some(was)
+      and game.moves_left(now) < game.moves_left(was)
+      and nights_fallen(now) >= nights_fallen(was)
+      and @last_move == if is_computer(old self, player) { old @last_move } else { :final }
+  }
+
+  var game = @game else fail Refusal.no_game
+  for event in game.play(player, move) {
+    @tell_all(edit mail, narration.describe(event, game, @names()))
+  }
+
+  @game = game
+
+  // Only a computer player's move can be taken back along with an earlier one.
+  if not @seats[player].is_computer() { @last_move = :final }
+}
+
+// Lets the steward and the computer players move until a person who's here has the turn, and starts
+// their clock. With nobody here the game is paused, so that a break doesn't play it out to the end.
+fn Room.begin_turn(edit self, edit mail: List<Message>, now: MonotonicTime) {
+  // Their moves are never refused, and come to an end.
+  claim Room.make_move never failed
+  claim terminates
+
+  claim before Room.make_move(_, _, mover, _) {
+    is_automatic(old self, mover) and not is_paused(old self)
+  }
+
+  // A computer player makes its own choice, and the steward makes his.
+  claim before Room.make_move(room, _, mover, made) {
+    room.game is some(current)
+      and game.is_under_way(current)
+      and room.seats.get(mover) is some(seat)
+      and made == match seat.occupant {
+        :computer(level) => computer.choose(level, current)
+        :person(_) => current.steward_move()
+      }
+  }
+
+  claim if is_paused(self) { Room.make_move never called }
+  claim every player in 0..@seats.size { not is_away(self, player) or is_away(old self, player) }
+  claim if old @game is not none { waits_fairly(self) }
+  claim @deadline is none or @deadline == now + 3m
+  claim if @game is some(current) and @deadline is not none {
+    not is_automatic(old self, current.turn)
+  }
+
+  claim if @game is some(current) {
+    @ending == old @ending
+      and @seats == old @seats
+      and old @game is some(was)
+      and game.moves_left(current) <= game.moves_left(was)
+      and nights_fallen(current) >= nights_fallen(was)
+      and @last_move == if has_moved_for_person(old self) { :final } else { old @last_move }
+  } else {
+    @ending is some(ending)
+      and is_for_players_of(old self, ending)
+      and is_every_person_connected(self)
+  }
+
+  claim if old @game is some(was)
+      and was.phase is not :over
+      and not is_automatic(old self, was.turn) {
+    @game == old @game
+  }
+
+  claim if old @game is some(was) and was.phase is not :over {
+    (@game != old @game) == (Room.make_move called)
+  }
+
+  claim undos_left(self) <= undos_left(old self)
+
+  // A day of winter doesn't end while a person who's here has a worker left.
+  claim every player in 0..(old @seats).size {
+    if has_winter_work(old self, player) { has_winter_work(self, player) }
+  }
+
+  @deadline = none
+  loop {
+    decreases if @game is some(current) { game.moves_left(current) } else { 0 }
+    invariant @last_move == if has_moved_for_person(old self) { :final } else { old @last_move }
+
+    game = @game else panic("there are only turns in a game")
+    if game.phase is :over {
+      text = narration.describe_ending(game, @names())
+      @ending = Ending { text, keys: @seats.filter_map(seat => seat.key()) }
+      return @clear_table(edit mail)
+    }
+
+    if @is_everyone_away() {
+      return @tell_all(edit mail, "Everyone is away, so the game is paused.")
+    }
+
+    move = @seats[game.turn].automatic_move(game) else break
+    @make_move(edit mail, game.turn, move) catch why {
+      panic("an automatic move was refused: {why.name}")
+    }
+  }
+
+  @deadline = now + turn_time
+  @show_turn(edit mail)
+}
+
+// Returns the move that's made for this seat, or none if a person is here to choose it.
+fn Seat.automatic_move(self, current: Game) -> Move? {
+  proved require game.is_under_way(current)
+
+  if @occupant is :computer(level) { return computer.choose(level, current) }
+  if @is_away { current.steward_move() } else { none }
+}
+
+fn Room.clear_table(edit self, edit mail: List<Message>) {
+  @game = none
+  @last_move = :final
+  @last_shown = :over
+  @seats.retain(seat => seat.is_computer() or seat.client is not none)
+  clear_if_no_people(edit @seats)
+  for edit seat in @seats { seat.is_away = false }
+  @tell_all(edit mail, "{@roll_call()} To play again, type: start")
+}
+
+pub fn Room.is_playing(self) -> Bool { @game is not none }
+
+pub fn Room.take_ending(edit self) -> Ending? { @ending.take() }
