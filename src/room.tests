@@ -28,7 +28,7 @@ fn Room.take_step(
     :look if is_seated => @mark_present(edit mail, client, now)
     :move | :pass if is_seated => {
       @mark_present(edit mail, client, now)
-      move: Move = if step is :move and @game is some(game) { busy_move(game) } else { :pass }
+      move: Move = if step is :move and @game is some(current) { busy_move(current) } else { :pass }
       @play(edit mail, client, move, now)
     }
     :undo if is_seated => {
@@ -76,8 +76,8 @@ test "however players come and go, a game only waits for one who is here, and no
 
     is_deserted = room.seats.all(seat => seat.client is none)
     has_clock_stopped = is_deserted and (has_clock_stopped or step is :stall)
-    if room.game is some(game) and not room.seats.all(seat => seat.is_away) {
-      expect not room.seats[game.turn].is_away and not room.is_overdue(now)
+    if room.game is some(current) and not room.seats.all(seat => seat.is_away) {
+      expect not room.seats[current.turn].is_away and not room.is_overdue(now)
       expect room.is_overdue(now + turn_time) == not has_clock_stopped
     } else {
       expect room.deadline is none
@@ -163,7 +163,7 @@ fn said_before_night(night: Int, year: Year, now: MonotonicTime) -> List<Text> {
   var room = Room.new(), mail = List<Message>(), said = List<Text>()
   for who in 0..3 { room.take_step(edit mail, who, :join, now) }
   room.start(edit mail, year, now)
-  while room.game is some(game) and game.phase is :winter(day) and day <= night {
+  while room.game is some(current) and current.phase is :winter(day) and day <= night {
     for who in 0..3 {
       room.look(edit mail, ClientId(who))
       for move in probes {
@@ -181,7 +181,7 @@ fn said_before_night(night: Int, year: Year, now: MonotonicTime) -> List<Text> {
       if trial.game?.phase != :winter(night + 1) { mail.append(replies) }
     }
 
-    room.take_step(edit mail, game.turn, :move, now)
+    room.take_step(edit mail, current.turn, :move, now)
   }
 
   nightfall = mail.find_last_where(
@@ -255,8 +255,8 @@ test "however people come and go, computer players only play along" (
     people = room.seats.filter(seat => names.has(seat.name))
     is_deserted = people.all(seat => seat.client is none)
     is_paused = people.all(seat => seat.is_away)
-    if room.game is some(game) {
-      expect names.has(room.seats[game.turn].name)
+    if room.game is some(current) {
+      expect names.has(room.seats[current.turn].name)
       expect room.should_close(now + 15m) == is_deserted
       if is_deserted or is_paused { expect room.game == before.game }
       if has_computer_moved(mail) { expect room.deadline == now + 3m }
@@ -285,9 +285,9 @@ test "a computer player makes the same moves against a person as against a compu
     }
 
     room.start(edit mail, steady_year(4), now)
-    while room.game is some(game) {
-      client = room.seats[game.turn].client else panic("a person has the turn")
-      room.play(edit mail, client, computer.choose(:easy, game), now)
+    while room.game is some(current) {
+      client = room.seats[current.turn].client else panic("a person has the turn")
+      room.play(edit mail, client, computer.choose(:easy, current), now)
     }
 
     heard_by(0, mail).lines().filter(line => line.starts_with("zal ")).join("\n")
@@ -396,7 +396,7 @@ test "whatever happens in a game, just the moves that the model allows are taken
     steps: List<Step> = if step is :move | :pass | :undo { [:look, step] } else { [step] }
     for next in steps {
       before = copy room
-      game = before.game else return
+      current = before.game else return
       is_connected = room.seats.any(seat => seat.client == ClientId(who))
       mail.clear()
       _ = room.take_step(edit mail, who, next, now) catch _ {}
@@ -410,7 +410,7 @@ test "whatever happens in a game, just the moves that the model allows are taken
       }
 
       listener = mail.first()?.to else continue
-      typed: Happened? = if next is :move | :pass { :typed(who, game) } else { none }
+      typed: Happened? = if next is :move | :pass { :typed(who, current) } else { none }
       if typed is not none { typist = who }
       note_news(edit history, heard_by(Int(listener), mail), typed)
     }

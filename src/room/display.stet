@@ -2,29 +2,29 @@
 part of room
 
 pub fn Room.look(self, edit mail: List<Message>, client: ClientId) {
-  game = @game else return mail.push(Message { to: client, text: @roll_call() })
-  mail.push(Message { to: client, text: @view(game, @seat_of(client)) })
+  current = @game else return mail.push(Message { to: client, text: @roll_call() })
+  mail.push(Message { to: client, text: @view(current, @seat_of(client)) })
 }
 
 // Shows the board to the player who has the turn, and to everyone if a round has just begun.
 fn Room.show_turn(edit self, edit mail: List<Message>) {
-  game = @game else panic("there are only turns in a game")
-  is_new_round = replace(edit @last_shown, game.phase) != game.phase
+  current = @game else panic("there are only turns in a game")
+  is_new_round = replace(edit @last_shown, current.phase) != current.phase
   for player, seat in @seats {
     to = seat.client else continue
-    sees_board = is_new_round or player == game.turn
-    text = if sees_board { @view(game, player) } else { @status(game, player) }
+    sees_board = is_new_round or player == current.turn
+    text = if sees_board { @view(current, player) } else { @status(current, player) }
     mail.push(Message { to, text })
   }
 }
 
-fn Room.view(self, game: Game, player: Player) -> Text {
-  "\n{board.draw(game, @names())}\n{@status(game, player)}"
+fn Room.view(self, current: Game, player: Player) -> Text {
+  "\n{board.draw(current, @names())}\n{@status(current, player)}"
 }
 
-fn Room.status(self, game: Game, player: Player) -> Text {
-  if player == game.turn { return narration.prompt(game, @names()) }
-  "Waiting for {@seats[game.turn].name}."
+fn Room.status(self, current: Game, player: Player) -> Text {
+  if player == current.turn { return narration.prompt(current, @names()) }
+  "Waiting for {@seats[current.turn].name}."
 }
 
 fn Room.names(self) -> List<Name> { @seats.map(seat => seat.name) }

@@ -65,19 +65,19 @@ fn Room.make_move(edit self, edit mail: List<Message>, player: Player, move: Mov
   claim @seats == old @seats and @deadline == old @deadline
   claim if fails { self == old self and mail == old mail }
   claim if succeeds {
-    @game is some(now)
+    @game is some(current)
       and old @game is some(was)
-      and game.moves_left(now) < game.moves_left(was)
-      and nights_fallen(now) >= nights_fallen(was)
+      and game.moves_left(current) < game.moves_left(was)
+      and nights_fallen(current) >= nights_fallen(was)
       and @last_move == if is_computer(old self, player) { old @last_move } else { :final }
   }
 
-  var game = @game else fail Refusal.no_game
-  for event in game.play(player, move) {
-    @tell_all(edit mail, narration.describe(event, game, @names()))
+  var current = @game else fail Refusal.no_game
+  for event in current.play(player, move) {
+    @tell_all(edit mail, narration.describe(event, current, @names()))
   }
 
-  @game = game
+  @game = current
 
   // Only a computer player's move can be taken back along with an earlier one.
   if not @seats[player].is_computer() { @last_move = :final }
@@ -148,9 +148,9 @@ fn Room.begin_turn(edit self, edit mail: List<Message>, now: MonotonicTime) {
     decreases if @game is some(current) { game.moves_left(current) } else { 0 }
     invariant @last_move == if has_moved_for_person(old self) { :final } else { old @last_move }
 
-    game = @game else panic("there are only turns in a game")
-    if game.phase is :over {
-      text = narration.describe_ending(game, @names())
+    current = @game else panic("there are only turns in a game")
+    if current.phase is :over {
+      text = narration.describe_ending(current, @names())
       @ending = Ending { text, keys: @seats.filter_map(seat => seat.key()) }
       return @clear_table(edit mail)
     }
@@ -159,8 +159,8 @@ fn Room.begin_turn(edit self, edit mail: List<Message>, now: MonotonicTime) {
       return @tell_all(edit mail, "Everyone is away, so the game is paused.")
     }
 
-    move = @seats[game.turn].automatic_move(game) else break
-    @make_move(edit mail, game.turn, move) catch why {
+    move = @seats[current.turn].automatic_move(current) else break
+    @make_move(edit mail, current.turn, move) catch why {
       panic("an automatic move was refused: {why.name}")
     }
   }
