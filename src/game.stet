@@ -107,6 +107,17 @@ pub fn Game.heat_ahead(self) -> Heat? {
   if @phase is :summer(market) { @year.heats.get(Int(market)) } else { none }
 }
 
+// The last day of winter has no forecast, and no night's frost follows it.
+pub fn Game.has_night_fallen_since(self, earlier: Game) -> Bool {
+  earlier.forecast() is not none and @phase != earlier.phase
+}
+
+// Whether the market that's open now is at least the second to have opened since then.
+pub fn Game.has_second_market_opened_since(self, earlier: Game) -> Bool {
+  next = if earlier.phase is :summer(market) { Int(market) + 1 } else { 0 }
+  @phase is :summer(market) and Int(market) > next
+}
+
 // Returns the game as its players know it. Only the weather that the board shows is real, and the
 // rest is the same in every game, so even playing on in the copy gives nothing away.
 pub fn Game.as_announced(self) -> Game {

@@ -94,12 +94,14 @@ pub type Room {
   // A night that has fallen, and shown its frost, is never still to come.
   claim every pub method {
     if old @game is some(was) and @game is some(current) {
-      nights_fallen(current) >= nights_fallen(was)
+      game.nights_fallen(current) >= game.nights_fallen(was)
     }
   }
   // Each market shows a heat as it opens, and no game goes back past more than one.
   claim every pub method {
-    if old @game is some(was) and @game is some(current) { not is_two_markets_ahead(was, current) }
+    if old @game is some(was) and @game is some(current) {
+      not game.is_two_markets_ahead(was, current)
+    }
   }
   // A game that everyone is cut off from stays as they left it, and the wait for them is timed from
   // when the last one went.

@@ -1,4 +1,4 @@
-// The terms that the claims in game.stet use. None of this is built. It's written from what the
+// The terms that the claims about a game use. None of this is built. It's written from what the
 // `rules` command tells players, and apart from the code, so that one slip can't change both.
 part of game
 
@@ -73,6 +73,22 @@ spec fn round_of(game: Game) -> Int {
     :summer(market) => 5 + Int(market)
     :over => 11
   }
+}
+
+pub spec fn nights_fallen(current: Game) -> Int {
+  if current.phase is :winter(day) { day } else { 4 }
+}
+
+spec fn markets_opened(current: Game) -> Int {
+  match current.phase {
+    :winter(_) => 0
+    :summer(market) => Int(market) + 1
+    :over => 6
+  }
+}
+
+pub spec fn is_two_markets_ahead(later: Game, earlier: Game) -> Bool {
+  later.phase is :summer(_) and markets_opened(later) - markets_opened(earlier) >= 2
 }
 
 // The measures that the weather brings down the channel in this round.

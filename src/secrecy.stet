@@ -9,7 +9,7 @@ import ./narration
 import ./players { Player }
 import ./refusal { Refusal }
 
-pub proof fn questions_keep_the_secret(one: Game, other: Game) {
+pub proof fn questions_keep_the_secret(one: Game, other: Game, third: Game) {
   require differ_only_in_frost(one, other)
 
   claim one.forecast() == other.forecast()
@@ -17,6 +17,12 @@ pub proof fn questions_keep_the_secret(one: Game, other: Game) {
   claim one.leaders() == other.leaders()
   claim one.steward_move() == other.steward_move()
   claim one.as_announced() == other.as_announced()
+
+  // These compare two positions, and the frosts of neither make any difference.
+  claim one.has_night_fallen_since(third) == other.has_night_fallen_since(third)
+  claim third.has_night_fallen_since(one) == third.has_night_fallen_since(other)
+  claim one.has_second_market_opened_since(third) == other.has_second_market_opened_since(third)
+  claim third.has_second_market_opened_since(one) == third.has_second_market_opened_since(other)
 }
 
 // A computer player's move depends on no frost, sky, supply or heat that's still to be announced.

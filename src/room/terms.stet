@@ -95,19 +95,3 @@ spec fn has_winter_work(room: Room, player: Int) -> Bool {
     and workers > 0
     and not is_automatic(room, player)
 }
-
-spec fn nights_fallen(current: Game) -> Int {
-  if current.phase is :winter(day) { day } else { 4 }
-}
-
-spec fn markets_opened(current: Game) -> Int {
-  match current.phase {
-    :winter(_) => 0
-    :summer(market) => Int(market) + 1
-    :over => 6
-  }
-}
-
-spec fn is_two_markets_ahead(later: Game, earlier: Game) -> Bool {
-  later.phase is :summer(_) and markets_opened(later) - markets_opened(earlier) >= 2
-}

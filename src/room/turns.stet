@@ -68,7 +68,7 @@ fn Room.make_move(edit self, edit mail: List<Message>, player: Player, move: Mov
     @game is some(current)
       and old @game is some(was)
       and game.moves_left(current) < game.moves_left(was)
-      and nights_fallen(current) >= nights_fallen(was)
+      and game.nights_fallen(current) >= game.nights_fallen(was)
       and @last_move == if is_computer(old self, player) { old @last_move } else { :final }
   }
 
@@ -118,7 +118,7 @@ fn Room.begin_turn(edit self, edit mail: List<Message>, now: MonotonicTime) {
       and @seats == old @seats
       and old @game is some(was)
       and game.moves_left(current) <= game.moves_left(was)
-      and nights_fallen(current) >= nights_fallen(was)
+      and game.nights_fallen(current) >= game.nights_fallen(was)
       and @last_move == if has_moved_for_person(old self) { :final } else { old @last_move }
   } else {
     @ending is some(ending)

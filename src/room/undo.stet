@@ -13,8 +13,8 @@ pub fn Room.undo(edit self, edit mail: List<Message>, client: ClientId, now: Mon
     == (old @game is some(current)
       and old @last_move is :revocable(before)
       and before.turn == (old self).seat_of(client)
-      and nights_fallen(before) == nights_fallen(current)
-      and not is_two_markets_ahead(current, before))
+      and game.nights_fallen(before) == game.nights_fallen(current)
+      and not game.is_two_markets_ahead(current, before))
 
   // The game is just as it was when this client had the turn, and they get one second try.
   claim if succeeds {
@@ -32,8 +32,7 @@ pub fn Room.undo(edit self, edit mail: List<Message>, client: ClientId, now: Mon
   current = @game else fail Refusal.no_game
   player = @seat_of(client)
   :revocable(before) = @last_move else fail Refusal.nothing_to_undo
-  is_too_late = has_night_fallen(before, current) or has_second_market_opened(before, current)
-  if before.turn != player or is_too_late { fail Refusal.nothing_to_undo }
+  if before.turn != player or has_shown_too_much(before, current) { fail Refusal.nothing_to_undo }
 
   @game = before
   @last_move = :taken_back
@@ -43,14 +42,8 @@ pub fn Room.undo(edit self, edit mail: List<Message>, client: ClientId, now: Mon
   @show_turn(edit mail)
 }
 
-// Going back past a night would let everyone play that day knowing its frost. The last day of
-// winter has no forecast, and no frost follows it.
-fn has_night_fallen(before: Game, current: Game) -> Bool {
-  before.forecast() is not none and current.phase != before.phase
-}
-
-// Each market shows the heat that will follow it, and only one may be seen early.
-fn has_second_market_opened(before: Game, current: Game) -> Bool {
-  next = if before.phase is :summer(market) { Int(market) + 1 } else { 0 }
-  current.phase is :summer(market) and Int(market) > next
+// Going back past a night would let everyone play that day knowing its frost. Each market shows the
+// heat that will follow it, and only one of those may be seen early.
+fn has_shown_too_much(before: Game, current: Game) -> Bool {
+  current.has_night_fallen_since(before) or current.has_second_market_opened_since(before)
 }
