@@ -27,7 +27,7 @@ pub type Room {
   seats: List<Seat> = [],
   game: Game? = none,
   last_move: LastMove = :final,
-  last_shown: Phase = :over,
+  round_shown: Phase? = none,       // the round of this game in which everyone last got the board
   deadline: MonotonicTime? = none,  // for this turn, or none if there's no game or it's paused
   pub readonly deserted_since: MonotonicTime? = none,
   ending: Ending? = none,  // of the game that has just ended, until it's taken

@@ -9,12 +9,19 @@ pub fn Room.look(self, edit mail: List<Message>, client: ClientId) {
 // Shows the board to the player who has the turn, and to everyone if a round has just begun.
 fn Room.show_turn(edit self, edit mail: List<Message>) {
   current = @game else panic("there are only turns in a game")
-  is_new_round = replace(edit @last_shown, current.phase) != current.phase
+  if @round_shown != current.phase { return @show_board_to_all(edit mail) }
   for player, seat in @seats {
     to = seat.client else continue
-    sees_board = is_new_round or player == current.turn
-    text = if sees_board { @view(current, player) } else { @status(current, player) }
+    text = if player == current.turn { @view(current, player) } else { @status(current, player) }
     mail.push(Message { to, text })
+  }
+}
+
+fn Room.show_board_to_all(edit self, edit mail: List<Message>) {
+  current = @game else panic("only a game has a board")
+  @round_shown = current.phase
+  for player, seat in @seats {
+    if seat.client is some(to) { mail.push(Message { to, text: @view(current, player) }) }
   }
 }
 

@@ -180,7 +180,7 @@ fn Seat.automatic_move(self, current: Game) -> Move? {
 fn Room.clear_table(edit self, edit mail: List<Message>) {
   @game = none
   @last_move = :final
-  @last_shown = :over
+  @round_shown = none
   @seats.retain(seat => seat.is_computer() or seat.client is not none)
   clear_if_no_people(edit @seats)
   for edit seat in @seats { seat.is_away = false }

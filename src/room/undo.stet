@@ -38,8 +38,7 @@ pub fn Room.undo(edit self, edit mail: List<Message>, client: ClientId, now: Mon
   @last_move = :taken_back
   @deadline = now + turn_time
   @tell_all(edit mail, "{@seats[player].name} takes back a move.")
-  @last_shown = :over  // Everyone is shown the board, as when a round begins.
-  @show_turn(edit mail)
+  @show_board_to_all(edit mail)
 }
 
 // Going back past a night would let everyone play that day knowing its frost. Each market shows the
