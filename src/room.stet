@@ -27,8 +27,8 @@ pub type Room {
   seats: List<Seat> = [],
   game: Game? = none,
   last_move: LastMove = :final,
-  round_shown: Phase? = none,       // the round of this game in which everyone last got the board
-  deadline: MonotonicTime? = none,  // for this turn, or none if there's no game or it's paused
+  round_shown: Phase? = none,  // the round of this game in which everyone last got the board
+  clock: TurnClock = :no_game,
   pub readonly deserted_since: MonotonicTime? = none,
   ending: Ending? = none,  // of the game that has just ended, until it's taken
 }
@@ -44,19 +44,19 @@ pub type Room {
   }
   // Computer players never have a table to themselves.
   claim @seats.is_empty() or @seats.any(seat => seat.occupant is :person(_))
-  // A game only waits for a person who isn't away. While anyone is connected, their clock runs.
+  // A game only waits for a person who isn't away, and their clock then runs.
   claim every pub method {
     if waits_fairly(old self) { waits_fairly(self) }
   }
   // Coming, going and looking neither add time to a turn nor take any away. `resume` claims this
   // and the next for itself, with an exception for a turn that ran out in a deserted game.
   claim every pub method except [start, play, undo, quit, enforce_deadline, resume] {
-    old @deadline is none or @deadline == old @deadline
+    old @clock is not :running(_) or @clock == old @clock
   }
   // Nor does anything else: a running clock is only set again once the game has changed.
   claim every pub method except [resume] {
-    if @game == old @game and old @deadline is not none {
-      @deadline is none or @deadline == old @deadline
+    if @game == old @game and old @clock is :running(_) {
+      @clock is not :running(_) or @clock == old @clock
     }
   }
   // Nobody moves for a person unless they're away, which takes quitting or running out of time.

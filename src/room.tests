@@ -65,7 +65,7 @@ test "however players come and go, a game only waits for one who is here, and no
   head_start: MoveCount,
   steps: List<(Player, Step)>,
 ) {
-  var room = Room.new(), now = Clock.monotonic(), mail = List<Message>(), has_clock_stopped = false
+  var room = Room.new(), now = Clock.monotonic(), mail = List<Message>(), has_run_out = false
   opening: List<(Player, Step)> = [(0, :join), (1, :join), (2, :join), (0, :start)]
   for at, (who, step) in opening + steps {
     if at == opening.size { room.play_on(head_start, now) }
@@ -75,12 +75,13 @@ test "however players come and go, a game only waits for one who is here, and no
     expect mail.all(message => room.seats.any(seat => seat.client == message.to))
 
     is_deserted = room.seats.all(seat => seat.client is none)
-    has_clock_stopped = is_deserted and (has_clock_stopped or step is :stall)
+    has_run_out = is_deserted and (has_run_out or step is :stall)
     if room.game is some(current) and not room.seats.all(seat => seat.is_away) {
       expect not room.seats[current.turn].is_away and not room.is_overdue(now)
-      expect room.is_overdue(now + turn_time) == not has_clock_stopped
+      expect room.clock.has_run_out(now) == has_run_out and room.clock.has_run_out(now + turn_time)
+      expect room.is_overdue(now + turn_time) == not is_deserted
     } else {
-      expect room.deadline is none
+      expect room.clock == if room.game is none { :no_game } else { :paused }
     }
 
     if is_deserted { expect room.should_close(now + 15m) }
@@ -259,7 +260,7 @@ test "however people come and go, computer players only play along" (
       expect names.has(room.seats[current.turn].name)
       expect room.should_close(now + 15m) == is_deserted
       if is_deserted or is_paused { expect room.game == before.game }
-      if has_computer_moved(mail) { expect room.deadline == now + 3m }
+      if has_computer_moved(mail) { expect room.clock == :running(now + 3m) }
     } else {
       expect room.should_close(now) == people.is_empty()
     }
@@ -403,7 +404,9 @@ test "whatever happens in a game, just the moves that the model allows are taken
 
       if next is :undo and is_connected {
         if game_to_restore(history, who) is some(restored) {
-          expect room.game == restored and room.deadline == now + 3m and room.seats == before.seats
+          expect room.game == restored
+            and room.clock == :running(now + 3m)
+            and room.seats == before.seats
         } else {
           expect room == before and mail.is_empty()
         }

@@ -62,7 +62,7 @@ pub fn Room.mark_present(
   if not replace(edit @seats[player].is_away, false) { return false }
   @tell_all(edit mail, "{@seats[player].name} is back.")
   before = @game
-  if @deadline is none { @begin_turn(edit mail, now) }
+  if @clock is :paused { @begin_turn(edit mail, now) }
   @game != before
 }
 
@@ -91,22 +91,19 @@ pub fn Room.resume(
   // Nobody comes back to a deserted game and finds that its turn is already lost. (The last test
   // only leaves out the latest time that there is, to which nothing can be added.)
   claim if succeeds and waits_fairly(old self) and is_deserted(old self) and now < now + 3m {
-    if @deadline is some(due) { now < due }
+    if @clock is :running(due) { now < due }
   }
 
   // Such a turn gets three more minutes if it has run out. No other running clock is touched.
-  spec has_run_out = is_deserted(old self) and not (old @deadline is some(due) and now < due)
-  claim if succeeds and has_run_out and not is_paused(old self) {
-    @deadline == now + 3m
+  spec has_run_out = is_deserted(old self) and old @clock is :running(due) and now >= due
+  claim if succeeds and has_run_out {
+    @clock == :running(now + 3m)
   } else {
-    old @deadline is none or @deadline == old @deadline
+    old @clock is not :running(_) or @clock == old @clock
   }
 
   player = @seats.find_where(seat => seat.has_key(key)) else fail Refusal.wrong_key
-
-  // The turn may have run out while nobody was connected, and so lately that its clock still runs.
-  needs_time = @deadline is none or (@is_everyone_disconnected() and @is_overdue(now))
-  if @game is not none and needs_time and not @is_everyone_away() { @deadline = now + turn_time }
+  if @is_everyone_disconnected() and @clock.has_run_out(now) { @start_clock(now) }
 
   previous = replace(edit @seats[player].client, client)
   @deserted_since = none

@@ -53,23 +53,24 @@ spec fn is_every_person_connected(room: Room) -> Bool {
 }
 
 spec fn waits_fairly(room: Room) -> Bool {
-  current = room.game else return room.deadline is none and room.seats.all(seat => not seat.is_away)
+  current =
+    room.game else return room.clock is :no_game and room.seats.all(seat => not seat.is_away)
   if current.phase is :over { return false }
-  if is_paused(room) { return room.deadline is none }
-  not is_automatic(room, current.turn) and (room.deadline is not none or is_deserted(room))
+  if is_paused(room) { return room.clock is :paused }
+  not is_automatic(room, current.turn) and room.clock is :running(_)
 }
 
 // Whenever a clock is started, it has three minutes on it.
 spec fn gives_a_full_turn(before: Room, after: Room, now: MonotonicTime) -> Bool {
-  after.deadline is none
-    or after.deadline == now + 3m
-    or (after.deadline == before.deadline and after.game == before.game)
+  after.clock is not :running(_)
+    or after.clock == :running(now + 3m)
+    or (after.clock == before.clock and after.game == before.game)
 }
 
 spec fn is_late(room: Room, player: Int, now: MonotonicTime) -> Bool {
   room.game is some(current)
     and current.turn == player
-    and room.deadline is some(due)
+    and room.clock is :running(due)
     and now >= due
 }
 

@@ -4,7 +4,19 @@ part of room
 pub const turn_time = 3m
 const deserted_time = 15m
 
-pub fn Room.is_overdue(self, now: MonotonicTime) -> Bool { @deadline is some(due) and now >= due }
+type TurnClock = no_game | paused | running(deadline: MonotonicTime)
+
+fn TurnClock.has_run_out(self, now: MonotonicTime) -> Bool {
+  self is :running(deadline) and now >= deadline
+}
+
+fn Room.start_clock(edit self, now: MonotonicTime) { @clock = :running(now + turn_time) }
+
+// Whether the turn has to be taken from its player. A deserted game keeps nobody waiting, so its
+// deadline is left to pass, and `resume` starts the clock again.
+pub fn Room.is_overdue(self, now: MonotonicTime) -> Bool {
+  @clock.has_run_out(now) and not @is_everyone_disconnected()
+}
 
 pub fn Room.enforce_deadline(edit self, edit mail: List<Message>, now: MonotonicTime) {
   claim gives_a_full_turn(old self, self, now)
@@ -23,13 +35,6 @@ pub fn Room.enforce_deadline(edit self, edit mail: List<Message>, now: Monotonic
   }
 
   if not @is_overdue(now) { return }
-
-  // Nobody is kept waiting, so the clock just stops until one of them is back.
-  if @is_everyone_disconnected() {
-    @deadline = none
-    return
-  }
-
   player = @game?.turn else panic("only a game has a deadline")
   @tell_all(edit mail, "{@seats[player].name} has run out of time.")
   @mark_away(edit mail, player, now)

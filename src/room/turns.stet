@@ -30,7 +30,7 @@ pub fn Room.play(
   claim succeeds
     == (old @game is some(current) and game.is_allowed(current, (old self).seat_of(client), move))
   claim if succeeds {
-    Room.make_move called and (@deadline is none or @deadline == now + 3m)
+    Room.make_move called and (@clock is not :running(_) or @clock == :running(now + 3m))
   }
 
   // This move can then be taken back, unless it's a second try or the steward has moved after it.
@@ -62,7 +62,7 @@ fn Room.make_move(edit self, edit mail: List<Message>, player: Player, move: Mov
   }
 
   claim succeeds == (old @game is some(current) and game.is_allowed(current, player, move))
-  claim @seats == old @seats and @deadline == old @deadline
+  claim @seats == old @seats and @clock == old @clock
   claim if fails { self == old self and mail == old mail }
   claim if succeeds {
     @game is some(current)
@@ -108,8 +108,8 @@ fn Room.begin_turn(edit self, edit mail: List<Message>, now: MonotonicTime) {
   claim if is_paused(self) { Room.make_move never called }
   claim every player in 0..@seats.size { not is_away(self, player) or is_away(old self, player) }
   claim if old @game is not none { waits_fairly(self) }
-  claim @deadline is none or @deadline == now + 3m
-  claim if @game is some(current) and @deadline is not none {
+  claim @clock is not :running(_) or @clock == :running(now + 3m)
+  claim if @game is some(current) and @clock is :running(_) {
     not is_automatic(old self, current.turn)
   }
 
@@ -143,7 +143,6 @@ fn Room.begin_turn(edit self, edit mail: List<Message>, now: MonotonicTime) {
     if has_winter_work(old self, player) { has_winter_work(self, player) }
   }
 
-  @deadline = none
   loop {
     decreases if @game is some(current) { game.moves_left(current) } else { 0 }
     invariant @last_move == if has_moved_for_person(old self) { :final } else { old @last_move }
@@ -156,6 +155,7 @@ fn Room.begin_turn(edit self, edit mail: List<Message>, now: MonotonicTime) {
     }
 
     if @is_everyone_away() {
+      @clock = :paused
       return @tell_all(edit mail, "Everyone is away, so the game is paused.")
     }
 
@@ -165,7 +165,7 @@ fn Room.begin_turn(edit self, edit mail: List<Message>, now: MonotonicTime) {
     }
   }
 
-  @deadline = now + turn_time
+  @start_clock(now)
   @show_turn(edit mail)
 }
 
@@ -181,6 +181,7 @@ fn Room.clear_table(edit self, edit mail: List<Message>) {
   @game = none
   @last_move = :final
   @round_shown = none
+  @clock = :no_game
   @seats.retain(seat => seat.is_computer() or seat.client is not none)
   clear_if_no_people(edit @seats)
   for edit seat in @seats { seat.is_away = false }

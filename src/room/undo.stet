@@ -23,7 +23,7 @@ pub fn Room.undo(edit self, edit mail: List<Message>, client: ClientId, now: Mon
       and sits_at(old self, before.turn, client)
       and @seats == old @seats
       and @last_move is :taken_back
-      and @deadline == now + 3m
+      and @clock == :running(now + 3m)
       and undos_left(self) < undos_left(old self)
   }
 
@@ -36,7 +36,7 @@ pub fn Room.undo(edit self, edit mail: List<Message>, client: ClientId, now: Mon
 
   @game = before
   @last_move = :taken_back
-  @deadline = now + turn_time
+  @start_clock(now)
   @tell_all(edit mail, "{@seats[player].name} takes back a move.")
   @show_board_to_all(edit mail)
 }
