@@ -1,7 +1,8 @@
 // One table of players. The code calls it a room, since `table` is a word of the language.
 // Nothing here does any input or output: what the players should be told goes into a list.
 // This file has a room's state and what always holds of it. Its methods are in the parts.
-part room/seating, room/turns, room/timing, room/presence, room/undo, room/display, room/terms
+part room/seating, room/turns, room/automatic, room/timing, room/presence
+part room/undo, room/display, room/terms
 
 import ./board
 import ./command { Name }

@@ -43,7 +43,7 @@ fn Room.mark_away(edit self, edit mail: List<Message>, player: Player, now: Mono
 
   @seats[player].is_away = true
   @tell_all(edit mail, "The steward moves for {@seats[player].name} until they type: look")
-  if @game?.turn == player { @begin_turn(edit mail, now) }
+  if @game?.turn == player { @advance(edit mail, now) }
 }
 
 // Gives a player who was away their moves back. This adds no time to a turn that's running.
@@ -62,7 +62,7 @@ pub fn Room.mark_present(
   if not replace(edit @seats[player].is_away, false) { return false }
   @tell_all(edit mail, "{@seats[player].name} is back.")
   before = @game
-  if @clock is :paused { @begin_turn(edit mail, now) }
+  if @clock is :paused { @advance(edit mail, now) }
   @game != before
 }
 

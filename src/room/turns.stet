@@ -1,4 +1,4 @@
-// A game from its start to its end: the moves that people type, and those that are made for them.
+// A game from its start to its end: the moves that people type, and what follows each.
 part of room
 
 pub fn Room.start(edit self, edit mail: List<Message>, year: Year, now: MonotonicTime) {
@@ -8,7 +8,7 @@ pub fn Room.start(edit self, edit mail: List<Message>, year: Year, now: Monotoni
   if @game is not none { fail Refusal.game_under_way }
   @game = Game.new(PlayerCount.of(@seats.size) else fail Refusal.too_few_players, year)
   @tell_all(edit mail, "\n== Winter begins. {@roll_call()}")
-  @begin_turn(edit mail, now)
+  @advance(edit mail, now)
 }
 
 pub fn Room.play(
@@ -47,7 +47,7 @@ pub fn Room.play(
   is_second_try = @last_move is :taken_back
   @make_move(edit mail, @seat_of(client), move)
   if not is_second_try { @last_move = :revocable(before) }
-  @begin_turn(edit mail, now)
+  @advance(edit mail, now)
 }
 
 // Claims name this and not Game.play, which a hard player also calls to try moves on its own copy.
@@ -83,101 +83,55 @@ fn Room.make_move(edit self, edit mail: List<Message>, player: Player, move: Mov
   if not @seats[player].is_computer() { @last_move = :final }
 }
 
-// Lets the steward and the computer players move until a person who's here has the turn, and starts
-// their clock. With nobody here the game is paused, so that a break doesn't play it out to the end.
-fn Room.begin_turn(edit self, edit mail: List<Message>, now: MonotonicTime) {
-  // Their moves are never refused, and come to an end.
-  claim Room.make_move never failed
-  claim terminates
-
-  claim before Room.make_move(_, _, mover, _) {
-    is_automatic(old self, mover) and not is_paused(old self)
+// Takes the game on from where it stands, until it ends, pauses or waits for a person who's here.
+fn Room.advance(edit self, edit mail: List<Message>, now: MonotonicTime) {
+  // Whoever it then waits for was here already, and gets a full three minutes.
+  claim waits_fairly(self)
+  claim if @clock is :running(deadline) {
+    deadline == now + 3m and @game is some(current) and not is_automatic(old self, current.turn)
   }
 
-  // A computer player makes its own choice, and the steward makes his.
-  claim before Room.make_move(room, _, mover, made) {
-    room.game is some(current)
-      and game.is_under_way(current)
-      and room.seats.get(mover) is some(seat)
-      and made == match seat.occupant {
-        :computer(level) => computer.choose(level, current)
-        :person(_) => current.steward_move()
-      }
-  }
-
-  claim if is_paused(self) { Room.make_move never called }
+  // Nobody is sent away, and a person who's here and has the turn keeps it.
   claim every player in 0..@seats.size { not is_away(self, player) or is_away(old self, player) }
-  claim if old @game is not none { waits_fairly(self) }
-  claim @clock is not :running(_) or @clock == :running(now + 3m)
-  claim if @game is some(current) and @clock is :running(_) {
-    not is_automatic(old self, current.turn)
-  }
-
-  claim if @game is some(current) {
-    @ending == old @ending
-      and @seats == old @seats
-      and old @game is some(was)
-      and game.moves_left(current) <= game.moves_left(was)
-      and game.nights_fallen(current) >= game.nights_fallen(was)
-      and @last_move == if has_moved_for_person(old self) { :final } else { old @last_move }
-  } else {
-    @ending is some(ending)
-      and is_for_players_of(old self, ending)
-      and is_every_person_connected(self)
-  }
-
   claim if old @game is some(was)
       and was.phase is not :over
       and not is_automatic(old self, was.turn) {
     @game == old @game
   }
 
-  claim if old @game is some(was) and was.phase is not :over {
-    (@game != old @game) == (Room.make_move called)
+  // A game pauses just as it stood.
+  claim if is_paused(self) { Room.make_move never called }
+
+  @make_automatic_moves(edit mail)
+  if @game?.phase == :over {
+    @end_game(edit mail)
+  } else if @is_everyone_away() {
+    @pause(edit mail)
+  } else {
+    @begin_turn(edit mail, now)
   }
+}
 
-  claim undos_left(self) <= undos_left(old self)
-
-  // A day of winter doesn't end while a person who's here has a worker left.
-  claim every player in 0..(old @seats).size {
-    if has_winter_work(old self, player) { has_winter_work(self, player) }
-  }
-
-  loop {
-    decreases if @game is some(current) { game.moves_left(current) } else { 0 }
-    invariant @last_move == if has_moved_for_person(old self) { :final } else { old @last_move }
-
-    current = @game else panic("there are only turns in a game")
-    if current.phase is :over {
-      text = narration.describe_ending(current, @names())
-      @ending = Ending { text, keys: @seats.filter_map(seat => seat.key()) }
-      return @clear_table(edit mail)
-    }
-
-    if @is_everyone_away() {
-      @clock = :paused
-      return @tell_all(edit mail, "Everyone is away, so the game is paused.")
-    }
-
-    move = @seats[current.turn].automatic_move(current) else break
-    @make_move(edit mail, current.turn, move) catch why {
-      panic("an automatic move was refused: {why.name}")
-    }
-  }
-
+fn Room.begin_turn(edit self, edit mail: List<Message>, now: MonotonicTime) {
   @start_clock(now)
   @show_turn(edit mail)
 }
 
-// Returns the move that's made for this seat, or none if a person is here to choose it.
-fn Seat.automatic_move(self, current: Game) -> Move? {
-  proved require game.is_under_way(current)
-
-  if @occupant is :computer(level) { return computer.choose(level, current) }
-  if @is_away { current.steward_move() } else { none }
+fn Room.pause(edit self, edit mail: List<Message>) {
+  @clock = :paused
+  @tell_all(edit mail, "Everyone is away, so the game is paused.")
 }
 
-fn Room.clear_table(edit self, edit mail: List<Message>) {
+// Leaves the game's result for `take_ending`, and clears the table for the next game.
+fn Room.end_game(edit self, edit mail: List<Message>) {
+  // The result is for all who played, though only those who are still connected keep their seats.
+  claim @ending is some(ending) and is_for_players_of(old self, ending)
+  claim is_every_person_connected(self)
+
+  current = @game else panic("only a game can end")
+  text = narration.describe_ending(current, @names())
+  @ending = Ending { text, keys: @seats.filter_map(seat => seat.key()) }
+
   @game = none
   @last_move = :final
   @round_shown = none
