@@ -124,7 +124,7 @@ pub fn Lobby.resume(edit self, edit tx: Tx, client: ClientId, room_name: Name, k
   @clients.at_to_edit(client).room = room_name
   if previous is some(replaced) {
     @clients.at_to_edit(replaced).room = none
-    @dismiss(edit tx, replaced, "Your seat has moved to another connection.")
+    @hang_up(edit tx, replaced, "Your seat has moved to another connection.")
   }
 
   @mark_present(edit tx, client)
@@ -153,7 +153,7 @@ pub fn Lobby.mark_present(edit self, edit tx: Tx, client: ClientId) -> ignorable
 }
 
 pub fn Lobby.quit(edit self, edit tx: Tx, client: ClientId) {
-  @dismiss(edit tx, client, "Goodbye.")
+  @hang_up(edit tx, client, "Goodbye.")
   room_name = @clients.at(client).room else return
   now = Clock.monotonic()
   @change_room(edit tx, room_name, (room, mail) => room.quit(edit mail, client, now))
@@ -217,7 +217,7 @@ pub fn Lobby.take_outbox(edit self, client: ClientId) -> Outbox {
 }
 
 // Sends a last line, after which the client's connection ends.
-pub fn Lobby.dismiss(edit self, edit tx: Tx, client: ClientId, text: Str) {
+pub fn Lobby.hang_up(edit self, edit tx: Tx, client: ClientId, text: Str) {
   @tell(edit tx, client, text)
   @clients.at_to_edit(client).outbox.is_last = true
 }

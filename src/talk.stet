@@ -76,7 +76,7 @@ fn refuse(client: ClientId, why: Refusal) {
   text = "Sorry. {why.reason}"
   shared_state.change(Shared, (state, tx) => {
     if why is :wrong_key {
-      state.dismiss(edit tx, client, text)
+      state.hang_up(edit tx, client, text)
     } else {
       state.tell(edit tx, client, text)
     }
