@@ -127,7 +127,7 @@ pub fn Lobby.resume(edit self, edit tx: Tx, client: ClientId, room_name: Name, k
     @hang_up(edit tx, replaced, "Your seat has moved to another connection.")
   }
 
-  @mark_present(edit tx, client)
+  _ = @change_room(edit tx, room_name, (room, mail) => room.mark_present(edit mail, client, now))
 }
 
 // Returns the rooms in which a time limit has run out.
@@ -145,13 +145,6 @@ pub fn Lobby.enforce_time_limits(edit self, edit tx: Tx, room_name: Name) {
 
 pub fn Lobby.has_seat(self, client: ClientId) -> Bool { @clients.at(client).room is not none }
 
-// Returns whether the client's coming back let the steward or a computer player move.
-pub fn Lobby.mark_present(edit self, edit tx: Tx, client: ClientId) -> ignorable Bool {
-  room_name = @clients.at(client).room else return false
-  now = Clock.monotonic()
-  @change_room(edit tx, room_name, (room, mail) => room.mark_present(edit mail, client, now))
-}
-
 pub fn Lobby.quit(edit self, edit tx: Tx, client: ClientId) {
   @hang_up(edit tx, client, "Goodbye.")
   room_name = @clients.at(client).room else return
@@ -160,6 +153,20 @@ pub fn Lobby.quit(edit self, edit tx: Tx, client: ClientId) {
   @leave_room(edit tx, client)  // A game could start before the connection has closed.
 }
 
+// Any request brings its player back if they were away. Returns the reason to refuse the request if
+// that has made one. This doesn't fail with it, since a failure would undo the return too.
+pub fn Lobby.bring_back(edit self, edit tx: Tx, client: ClientId, request: Request) -> Refusal? {
+  room_name = try @clients.at(client).room
+  now = Clock.monotonic()
+  comeback =
+    @change_room(edit tx, room_name, (room, mail) => room.mark_present(edit mail, client, now))
+
+  // A move was chosen for the board as it stood. Once others have moved, it would be played on one
+  // that its player hasn't seen, perhaps on another day.
+  if comeback is :moved_on and request is :play(_) { :moved_on } else { none }
+}
+
+// Call `bring_back` first, in a change of its own, so that the player stays back if this fails.
 pub fn Lobby.request(edit self, edit tx: Tx, client: ClientId, request: Request) {
   room_name = @clients.at(client).room else fail Refusal.not_seated
   now = Clock.monotonic()

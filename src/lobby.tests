@@ -122,6 +122,12 @@ fn heard_by_others(byte: u8, steps: [(Who, Step)]) -> List<Text> {
   }
 }
 
+// Runs a request as talk does.
+fn Lobby.run_request(edit self, edit tx: Tx, client: ClientId, request: Request) {
+  if @bring_back(edit tx, client, request) is some(why) { fail why }
+  @request(edit tx, client, request)
+}
+
 fn Lobby.take_step(
   edit self,
   edit tx: Tx,
@@ -130,13 +136,12 @@ fn Lobby.take_step(
   step: Step,
   key: SeatKey,
 ) {
-  if step is :start | :look | :pass | :undo { @mark_present(edit tx, client) }  // as talk does
   match step {
     :join => @join(edit tx, client, "yazd", Name(who.name))
-    :start => @request(edit tx, client, :start)
-    :look => @request(edit tx, client, :look)
-    :pass => @request(edit tx, client, :play(:pass))
-    :undo => @request(edit tx, client, :undo)
+    :start => @run_request(edit tx, client, :start)
+    :look => @run_request(edit tx, client, :look)
+    :pass => @run_request(edit tx, client, :play(:pass))
+    :undo => @run_request(edit tx, client, :undo)
     :stall => {
       _ = tasks.sleep(3m)
       @enforce_time_limits(edit tx, "yazd")
@@ -242,7 +247,7 @@ fn Lobby.finish_game(edit self, edit tx: Tx, holders: [Holder]) -> Text {
   var heard = ""
   while not heard.contains("To play again") {
     for client in clients {
-      @mark_present(edit tx, client)
+      _ = @bring_back(edit tx, client, :look)
       for move in [Move.sell(0), :cut(0, [0]), :water(0, 2), :pass] {
         @request(edit tx, client, :play(move)) catch _ { continue }
         break

@@ -57,8 +57,9 @@ fn run_line(client: ClientId, line: [u8]) {
   // This is a change of its own, so that a player is back even if their request is refused.
   // Nothing waits between the two changes, so no other task can move the game on.
   if parsed is :at_table(request) {
-    has_moved_on = shared_state.change(Shared, (state, tx) => state.mark_present(edit tx, client))
-    if has_moved_on and request is :play(_) { fail Refusal.moved_on }
+    objection =
+      shared_state.change(Shared, (state, tx) => state.bring_back(edit tx, client, request))
+    if objection is some(why) { fail why }
   }
 
   shared_state.change(Shared, (state, tx) => match parsed {

@@ -46,24 +46,27 @@ fn Room.mark_away(edit self, edit mail: List<Message>, player: Player, now: Mono
   if @game?.turn == player { @advance(edit mail, now) }
 }
 
-// Gives a player who was away their moves back. This adds no time to a turn that's running.
-// Returns whether it let the steward or a computer player move.
+// A game moves on if a player's return lets the steward or a computer player move.
+pub type Comeback = same_board | moved_on
+
+// Gives a player who was away their moves back, and restarts the game if it was paused. This adds
+// no time to a turn that's running.
 pub fn Room.mark_present(
   edit self,
   edit mail: List<Message>,
   client: ClientId,
   now: MonotonicTime,
-) -> ignorable Bool {
+) -> ignorable Comeback {
   claim not is_away(self, (old self).seat_of(client))
   claim gives_a_full_turn(old self, self, now)
-  claim if waits_fairly(old self) { result == (Room.make_move called) }
+  claim if waits_fairly(old self) { (result is :moved_on) == (Room.make_move called) }
 
   player = @seat_of(client)
-  if not replace(edit @seats[player].is_away, false) { return false }
+  if not replace(edit @seats[player].is_away, false) { return :same_board }
   @tell_all(edit mail, "{@seats[player].name} is back.")
   before = @game
   if @clock is :paused { @advance(edit mail, now) }
-  @game != before
+  if @game == before { :same_board } else { :moved_on }
 }
 
 // Moves the seat that has this key to a new connection. Returns the old one if it's still open,
