@@ -126,8 +126,6 @@ pub fn Lobby.resume(edit self, edit tx: Tx, client: ClientId, room_name: Name, k
     @clients.at_to_edit(replaced).room = none
     @hang_up(edit tx, replaced, "Your seat has moved to another connection.")
   }
-
-  _ = @change_room(edit tx, room_name, (room, mail) => room.mark_present(edit mail, client, now))
 }
 
 // Returns the rooms in which a time limit has run out.

@@ -105,11 +105,10 @@ pub type Room {
     }
   }
   // A game that everyone is cut off from stays as they left it, and the wait for them is timed from
-  // when the last one went.
-  claim every pub method {
+  // when the last one went. `resume` ends that wait, and then may restart a paused game.
+  claim every pub method except [resume] {
     if is_deserted(old self) {
-      @game == old @game
-        and (every player in 0..@seats.size { is_away(self, player) == is_away(old self, player) })
+      is_left_as_it_was(old self, self)
         and (not is_deserted(self) or @deserted_since == old @deserted_since)
     }
   }

@@ -17,10 +17,7 @@ fn Room.take_step(
   is_seated = @seats.any(seat => seat.client == client)
   match step {
     :join if not is_seated => @join(edit mail, client, names[who], SeatKey(names[who]))
-    :resume if not is_seated => {
-      _ = @resume(edit mail, client, SeatKey(names[who]), now)
-      @mark_present(edit mail, client, now)
-    }
+    :resume if not is_seated => _ = @resume(edit mail, client, SeatKey(names[who]), now)
     :stall => @enforce_deadline(edit mail, now)
     :start if is_seated => @start(edit mail, steady_year(6), now)
     :disconnect if is_seated => @disconnect(edit mail, client, now)

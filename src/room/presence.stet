@@ -69,8 +69,9 @@ pub fn Room.mark_present(
   if @game == before { :same_board } else { :moved_on }
 }
 
-// Moves the seat that has this key to a new connection. Returns the old one if it's still open,
-// which it is when a network has dropped it without a word.
+// Moves the seat that has this key to a new connection, and brings its player back if they were
+// away. Returns the old connection if it's still open, which it is when a network has dropped it
+// without a word.
 pub fn Room.resume(
   edit self,
   edit mail: List<Message>,
@@ -78,17 +79,12 @@ pub fn Room.resume(
   key: SeatKey,
   now: MonotonicTime,
 ) -> ClientId? {
-  // A key gets its own seat and no other, and a wrong one changes nothing.
+  // Only a wrong key is refused, and it changes nothing.
   claim succeeds == (old @seats).any(seat => seat.occupant == :person(key))
-  claim every player, seat in @seats {
-    seat == (old @seats)[player] or (seat.occupant == :person(key) and seat.client == client)
-  }
-
-  claim if succeeds {
-    @seats.any(seat => seat.occupant == :person(key) and seat.client == client)
-  }
-
   claim if fails { self == old self and mail == old mail }
+
+  // The game is found as it was left, unless it was paused and so starts again.
+  claim if old @clock is not :paused { @game == old @game }
   claim gives_a_full_turn(old self, self, now)
 
   // Nobody comes back to a deserted game and finds that its turn is already lost. (The last test
@@ -104,6 +100,30 @@ pub fn Room.resume(
   } else {
     old @clock is not :running(_) or @clock == old @clock
   }
+
+  previous = @reconnect(edit mail, client, key, now)
+  @mark_present(edit mail, client, now)
+  previous
+}
+
+fn Room.reconnect(
+  edit self,
+  edit mail: List<Message>,
+  client: ClientId,
+  key: SeatKey,
+  now: MonotonicTime,
+) -> ClientId? {
+  // A key gets its own seat and no other.
+  claim every player, seat in @seats {
+    seat == (old @seats)[player] or (seat.occupant == :person(key) and seat.client == client)
+  }
+
+  claim if succeeds {
+    @seats.any(seat => seat.occupant == :person(key) and seat.client == client)
+  }
+
+  // Somebody is connected again before anything happens in the game.
+  claim is_left_as_it_was(old self, self)
 
   player = @seats.find_where(seat => seat.has_key(key)) else fail Refusal.wrong_key
   if @is_everyone_disconnected() and @clock.has_run_out(now) { @start_clock(now) }

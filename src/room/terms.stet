@@ -43,6 +43,11 @@ spec fn is_deserted(room: Room) -> Bool {
   room.game is not none and room.seats.all(seat => seat.client is none)
 }
 
+spec fn is_left_as_it_was(before: Room, after: Room) -> Bool {
+  after.game == before.game
+    and every player in 0..after.seats.size { is_away(after, player) == is_away(before, player) }
+}
+
 spec fn knows_if_deserted(room: Room) -> Bool {
   (room.deserted_since is not none) == is_deserted(room)
     and (room.game is not none or is_every_person_connected(room))
