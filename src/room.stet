@@ -35,7 +35,7 @@ pub type Room {
 }
   claim if @game is some(current) { game.is_playable(current) and current.players == @seats.size }
   claim @seats.size <= 4
-  claim if @game is none { @last_move is :final }
+  claim if @game is none { @last_move is :final and @clock is :no_game }
   // Only an earlier position of the game that's under way can be gone back to.
   claim if @last_move is :revocable(before) {
     @game is some(current)

@@ -10,7 +10,11 @@ fn TurnClock.has_run_out(self, now: MonotonicTime) -> Bool {
   self is :running(deadline) and now >= deadline
 }
 
-fn Room.start_clock(edit self, now: MonotonicTime) { @clock = :running(now + turn_time) }
+fn Room.start_clock(edit self, now: MonotonicTime) {
+  proved require @game is not none
+
+  @clock = :running(now + turn_time)
+}
 
 // Whether the turn has to be taken from its player. A deserted game keeps nobody waiting, so its
 // deadline is left to pass, and `resume` starts the clock again.

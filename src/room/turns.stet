@@ -99,6 +99,16 @@ fn Room.advance(edit self, edit mail: List<Message>, now: MonotonicTime) {
     @game == old @game
   }
 
+  // The seats only change if the game ends. Its result is then for all who played, though only
+  // those who are still connected keep their seats.
+  claim if @game is not none {
+    @seats == old @seats and @ending == old @ending
+  } else {
+    @ending is some(ending)
+      and is_for_players_of(old self, ending)
+      and is_every_person_connected(self)
+  }
+
   // A game pauses just as it stood.
   claim if is_paused(self) { Room.make_move never called }
 
@@ -113,21 +123,21 @@ fn Room.advance(edit self, edit mail: List<Message>, now: MonotonicTime) {
 }
 
 fn Room.begin_turn(edit self, edit mail: List<Message>, now: MonotonicTime) {
+  proved require @game is not none
+
   @start_clock(now)
   @show_turn(edit mail)
 }
 
 fn Room.pause(edit self, edit mail: List<Message>) {
+  proved require @game is not none
+
   @clock = :paused
   @tell_all(edit mail, "Everyone is away, so the game is paused.")
 }
 
 // Leaves the game's result for `take_ending`, and clears the table for the next game.
 fn Room.end_game(edit self, edit mail: List<Message>) {
-  // The result is for all who played, though only those who are still connected keep their seats.
-  claim @ending is some(ending) and is_for_players_of(old self, ending)
-  claim is_every_person_connected(self)
-
   current = @game else panic("only a game can end")
   text = narration.describe_ending(current, @names())
   @ending = Ending { text, keys: @seats.filter_map(seat => seat.key()) }
