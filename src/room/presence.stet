@@ -83,6 +83,10 @@ pub fn Room.resume(
   claim succeeds == (old @seats).any(seat => seat.occupant == :person(key))
   claim if fails { self == old self and mail == old mail }
 
+  // The connection gets that key's seat, and its player isn't left away.
+  claim before Room.reconnect(_, _, to, given, _) { to == client and given == key }
+  claim if succeeds { Room.mark_present(client: client) returned _ }
+
   // The game is found as it was left, unless it was paused and so starts again.
   claim if old @clock is not :paused { @game == old @game }
   claim gives_a_full_turn(old self, self, now)

@@ -85,7 +85,8 @@ fn Room.make_move(edit self, edit mail: List<Message>, player: Player, move: Mov
 
 // Takes the game on from where it stands, until it ends, pauses or waits for a person who's here.
 fn Room.advance(edit self, edit mail: List<Message>, now: MonotonicTime) {
-  // Whoever it then waits for was here already, and gets a full three minutes.
+  // It always gets there. Whoever it waits for was here already, and gets a full three minutes.
+  claim terminates
   claim waits_fairly(self)
   claim if @clock is :running(deadline) {
     deadline == now + 3m and @game is some(current) and not is_automatic(old self, current.turn)
