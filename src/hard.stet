@@ -28,7 +28,17 @@ pub fn choose(current: Game) -> Move {
   var moves = options(current)
   if current.phase is :summer(:late_july) { prefer_sure_wins(edit moves, current) }
   if current.forecast() is some(sky) { prefer_most_points(edit moves, current, sky) }
-  moves.max_by(move => final_lead(current, move)) else panic("there's always a move left")
+
+  var best = Move.pass, best_lead = Int.min_value()
+  for move in moves {
+    lead = final_lead(current, move)
+    if lead > best_lead {
+      best = move
+      best_lead = lead
+    }
+  }
+
+  best
 }
 
 spec fn can_choose_from(current: Game, moves: [Move]) -> Bool {
