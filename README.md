@@ -1,72 +1,114 @@
 # Ice for the Summer
 
-A worker-placement game about Persian ice making, for two to four players over TCP. In winter you
-share one channel, the shade walls and one pit. In summer the price rises as the ice melts, and the
-blocks that keep best are the ones that are buried under your rivals'. The most coins win.
+This is a server for a game about Persian ice making. Two to four players reach it over TCP, and
+computer players can fill the seats. In winter you freeze ponds and stack the ice, sharing one
+channel, the shade walls and one pit. In summer the price rises as the ice melts, and the blocks
+that keep best are the ones that are buried under your rivals'. Whoever earns the most coins wins.
+
+## A first game
+Build the server and start it:
 
     stet build
     tmp/main --listen 127.0.0.1:9000
 
-Each player connects with any line-by-line client, such as `nc 127.0.0.1 9000`, and types
-`join yazd ann` with a table's name and their own. Anyone seated can then type `start`.
-`rules` explains the game and `help` lists the commands (both are in [src/help.stet](src/help.stet)).
+In another terminal, connect with any line-by-line client:
 
-    Day 2 of 5. Channel: 4 of 8 measures left. Tonight: clear.
+    nc 127.0.0.1 9000
+
+Here ann opens a table named yazd, and plays against the computer player zal. Type each line that
+follows a `>`, without the `>`. Each `...` stands for output that is left out.
+
+    Welcome to Ice for the Summer.
+    ...
+    > join yazd ann
+    ann sits down. At the table: ann.
+    Once two to four are seated, any of you can type: start
+    If you're cut off during the game, type: resume yazd 90bf5f2779cea5f1de599a83c39bc376
+    > invite zal easy
+    zal sits down. At the table: ann, zal (easy).
+    > start
+    ...
+    Day 1 of 5. Channel: 8 of 8 measures left. Tonight: clear.
+    ...
+    > water 1 2
+    ann fills pond 1 to depth 2.
+    zal fills pond 2 to depth 3.
+    ...
+    > wall 1
+    ann raises the wall over pond 1 to height 1.
+    zal fills pond 3 to depth 3.
+    ...
+    > wall 1
+    ann raises the wall over pond 1 to height 2.
+    zal raises the wall over pond 3 to height 1.
+
+    == Night falls, and the frost is a 3.
+      ann's pond 1 freezes: 2 blocks to cut.
+      zal's pond 2 freezes: 3 blocks to cut.
+      zal's pond 3 freezes: 3 blocks to cut.
+    == Day 2 of 5. The channel brings 10 measures, and tonight will be hazy.
+    zal cuts pond 2, and stacks it on a, b, c.
+    ...
+    > cut 1 c
+    ann cuts pond 1, and stacks it on c, c.
+    zal cuts pond 3, and stacks it on d, e, a.
+
+    Day 2 of 5. Channel: 10 of 10 measures left. Tonight: hazy.
       Wall  Ponds                                 Freezes (in 6) at depth 1 2 3 4
-      [#.]  1: bo water ~~~~   2: dry                                     6 6 5 3
-      [..]  3: dry             4: bo ICE x1                               6 5 3 1
+      [##]  1: dry             2: dry                                     6 6 6 4
+      [#.]  3: dry             4: dry                                     6 6 4 2
 
       |              [ann30]              |
-      |              [ann30]              |
-      |       [ann30][bo 30][bo 30]       |
+      |[zal30]       [ann30]              |
+      |[zal30][zal30][zal30][zal30][zal30]|
       +-----------------------------------+
-          a      b      c**    d      e
-    Workers: ann 2, bo 1
+          a      b      c      d      e
+    Workers: ann 2, zal 1
+    Your turn, ann.
+      water POND DEPTH | wall POND | cut POND COLUMN... | straw COLUMN | pass
 
-Each block shows its owner and its kilograms, and each `*` is a bale of straw. Here ann might play
-`water 2 4` behind the wall, `wall 2` or `straw b`. In summer it's `sell c` or `pass`.
+These commands work in any weather, and ann's pond always freezes. The channel's supply, the sky
+and the frost are rolled for each game. So the odds, zal's moves after its first, whether its ponds
+freeze, and its blocks in the pit will vary. The key on your `resume` line will differ too.
 
-`undo` takes back your latest move, even a `pass`, along with any that computer players have made
-since. You can type it whoever has the turn, and you get a full three minutes for one second try,
-which is final. It's too late once another person has moved, even if they take that back, once the
-steward has moved for anyone, or once the game has ended. It's also too late once a night has
-fallen, since you then know its frost, or once a second market has opened since your move, so that
-you see at most one heat early.
+On the board, each `#` is a level of wall, and the numbers on the right are the chances in six that
+a pond of each depth freezes behind it tonight. Below is the pit, seen from the side. Each block
+shows its owner and its kilograms, and a `*` beside a column's letter is a bale of straw.
 
-Joining gives you a `resume TABLE KEY` line. It gets your seat back if you're cut off, and for 15
-minutes after your game ends, it shows the result.
+After five days of winter come six markets, where you can `sell c` to sell your block from the top
+of column c, or `pass` to wait for a better price. Type `rules` for the whole game and `help` for
+the commands. Both are in [src/help.stet](src/help.stet).
 
-If your three minutes run out, the steward moves for you until you're back. `look` brings you back,
-and so does a move. But if your return lets anyone else move first, your move isn't played.
+## Playing
+**Other people** join the same table under their own names, and then any of you can type `start`.
 
+**Computer players** come and go between games. Anyone seated can type `invite NAME easy`,
+`invite NAME hard` or `dismiss NAME`, and one makes way if a person joins a full table. An easy
+player follows a few fixed habits. A hard one weighs the odds of freezing, and plays its other
+choices out in average weather. At the last market, it takes any outright win that it can reach
+without a rival getting another turn. In tests it wins 93% of games against one easy player from the
+first seat, 98% from the second, and 88% against three. It expects its rivals to play like easy
+ones, so it may do less well against you.
+
+**To take back your latest move,** even a `pass`, type `undo`, whoever has the turn. Any moves that
+computer players have made since go too, and you get three minutes for a second try, which is final.
+It's too late once another person or the steward has moved, a night has fallen, a second market has
+opened since your move, or the game has ended.
+
+**A turn may take three minutes.** If yours runs out, or you type `quit`, you are *away*, and the
+*steward* moves for you. He passes in winter, and sells what he can in summer. If every person is
+away, the game is *paused*. Typing `look`, a move or any other command for the table brings you
+back, even if it's then refused. If your return lets anyone else move first, your move isn't played.
+
+**If you quit or are cut off** during a game, connect again and type your `resume` line to get your
+seat back. A game with nobody connected is *deserted*, and is kept as it is for 15 minutes. For 15
+minutes after your game ends, the same line shows its result.
+
+## Limits
 Games and results are kept in memory, and end with the server. The connection isn't encrypted. A
 table has no password or host, so give yours a name that's hard to guess. There's no quota for an
 address, so a flood of abandoned or finished games can push out a deserted game or a result before
 its 15 minutes are up.
-
-## Playing alone
-Invite a computer player, or up to three:
-
-    join yazd ann
-    invite zal easy
-    start
-
-`invite NAME hard` seats a stronger one, and `dismiss NAME` removes one. Both work between games.
-If a person joins a full table, the computer player in the latest seat makes way.
-
-An easy player follows a few fixed habits. A hard one picks its winter work by the odds of freezing,
-and decides where to stack and when to sell by playing each choice out in average weather. At the
-last market, it takes any outright win that it can reach without a rival getting another turn. These
-are its outright wins in the drawn years of src/computer.tests. It expects its rivals to play like
-easy ones, so it may do less well against you.
-
-| A hard player against | Wins |
-|-|-|
-| one easy player, from the first seat | 925 of 1,000 (93%) |
-| one easy player, from the second seat | 976 of 1,000 (98%) |
-| three easy players, 250 years in each seat | 875 of 1,000 (88%) |
-
-Three hard players took at most 5 ms to answer a move, over the 200 games of test/computers.stet.
 
 ## What's proved
 These hold for every move of every game, as if one that's taken back had never been made. The claims
