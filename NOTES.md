@@ -46,7 +46,7 @@ These are the ones that SPEC.md, README.md and the `rules` command (src/help.ste
 - After `undo`, everyone is told, and shown the board as `look` shows it.
 - Another person's move makes it too late even if they take that back. Refused lines, `look` and resuming don't, unless coming back to a paused game lets the steward move.
 - The second try is final even if the steward makes it, and a second `undo` reaches no further back. My later moves can be taken back as usual.
-- A refused `undo` leaves the game and its clock alone, apart from bringing me back if I'm away.
+- A refused `undo` leaves the game and its clock alone unless it brings me back.
 
 ### Leaving and coming back
 - A player who is cut off isn't away until their clock runs out, which it does as usual.
@@ -63,6 +63,5 @@ These are the ones that SPEC.md, README.md and the `rules` command (src/help.ste
 - Only the last 10,000 games to end have their results kept.
 
 ### Connections
-- Anyone who is connected can open a table, or join one between games. If 10,000 deserted games are being kept, opening a table closes the one that has been deserted longest.
-- Lines that are sent together are read one by one, each after the last has taken effect.
-- A mistyped line is explained, and the connection stays open. It's closed after a wrong key, a line of over 256 bytes, 64 KB of unread output, a minute in which output can't be sent to it, or 30 silent minutes without a seat.
+- Anyone who is connected can open a table. If 10,000 deserted games are being kept, opening a table closes the one that has been deserted longest.
+- A mistyped line is explained, and the connection stays open. It's closed after a wrong key, 64 KB of unread output, a minute in which output can't be sent to it, or 30 silent minutes without a seat.

@@ -105,10 +105,20 @@ seat back. A game with nobody connected is *deserted*, and is kept as it is for 
 minutes after your game ends, the same line shows its result.
 
 ## Limits
-Games and results are kept in memory, and end with the server. The connection isn't encrypted. A
-table has no password or host, so give yours a name that's hard to guess. There's no quota for an
-address, so a flood of abandoned or finished games can push out a deserted game or a result before
-its 15 minutes are up.
+- Games and results are kept in memory, and end with the server.
+- The connection isn't encrypted.
+- A table has no password or host, so give yours a name that's hard to guess. Anyone who knows the
+  name can join it between games, and then dismiss its computer players, start its game, or flood a
+  slow reader off it.
+- There's no quota for an address, so a flood of deserted or finished games can push out a deserted
+  game or a result before its 15 minutes are up.
+- With `STET_MEMORY=32M`, a flood of deserted games makes new connections fail. 64 MB was enough.
+- Running out of time once can cost you several rounds at a stroke, or have the steward sell all of
+  your ice at May's prices.
+- Telnet's keepalive bytes count as part of a line. They spoil the next command, and enough of them
+  pass the limit of 256 bytes, which closes the connection.
+- A move arrives when the server reads its line. Lines that are sent together are taken one by one,
+  so the second can be played on a board that you haven't seen.
 
 ## What's proved
 These hold for every move of every game, as if one that's taken back had never been made. The claims
