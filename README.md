@@ -120,108 +120,54 @@ minutes after your game ends, the same line shows its result.
 - A move arrives when the server reads its line. Lines that are sent together are taken one by one,
   so the second can be played on a board that you haven't seen.
 
-## What's proved
-These hold for every move of every game, as if one that's taken back had never been made. The claims
-are on `Game` in src/game.stet, in the terms of src/rulebook.stet.
-- **Water.** A day's supply is the weather's, and comes once. The water in the ponds and what's left
-  in the channel always add up to it, so no more can be drawn than was supplied.
-- **Ice.** Overnight, a pond's water becomes as much ice or drains, by the formula in `rules`.
-  Cutting leaves the pond dry, and puts a 30 kg block for each measure where its owner said. No ice
-  comes from anywhere else.
-- **Melting.** The pit melts once after each market but the last, at that market's heat, and at no
-  other time. Each block loses its exposed sides times a rate that depends only on the heat and its
-  column's straw. Owners play no part. A column keeps its straw through sales and heat.
-- **Sales.** A sale is of the seller's own block with nothing on top of it. That block leaves the
-  pit, so it's sold only once. Only a sale earns coins, and it pays the seller the market's price
-  for the block's weight.
-- **Turns.** A move is accepted just when it's legal and its player has the turn, and a refused one
-  changes nothing. The turn goes to the next player who can move, and a round ends when nobody can.
-  No move panics, and a game ends after a limited number of moves.
-- **Winning.** The winners are just the players who have the most coins.
-- **News.** The facts that are reported of each move, night, market and melt are what happened.
-- **The frost** (src/secrecy.stet). Two games that differ only in their frosts show the same boards,
-  prompts, news and refusals, until a night falls whose frost differs.
+## What is proved
+`stet prove` shows that these hold in every game, counting a move that's taken back as never made.
+- **Water and ice.** No more water is drawn than the channel supplied. Ponds freeze as `rules` says,
+  and no ice comes from anywhere else.
+- **Melting.** A block melts by its exposed sides, the heat and its column's straw, whoever owns it
+  or its neighbors.
+- **Sales.** A block is sold only by its owner, only once, and only with nothing on top of it. Only
+  sales earn coins, at the market's price, and the most coins win.
+- **Turns.** The game accepts a move just when it's legal and in turn, and reports what happened. A
+  refused move changes nothing but bringing its player back. No game has endless moves, even with
+  `undo`.
+- **Secrets.** The board, the prompts and the news of a move give away no frost before it falls. A
+  computer player always chooses a legal move, and it never depends on unannounced weather.
+- **Your seat.** Nobody moves for you unless you quit or run out of time, and a key resumes only its
+  own seat. Each turn starts with three minutes, and one that runs out in a deserted game gets three
+  more. Neither the steward nor a computer player moves in a paused or deserted game.
+- **Undo.** It restores the game exactly as it was before your own last move. It never goes back
+  past a night, or past the opening of more than one market.
+- **Results.** Of the stored results, a key finds only that of its own last game. A key that has no
+  seat changes nothing at any table.
 
-These hold for both kinds of computer player, in src/computer.stet and src/secrecy.stet.
-- Whenever it has the turn, it chooses a legal move, without panicking or thinking for ever.
-- It chooses the same move in two games that stand the same and have the same forecast or heat
-  ahead, whatever frosts, skies, supplies and heats are still to come.
+The proofs assume that a table is told the right connection and time, and that no two keys have the
+same SHA-256 digest. They say nothing of what an answer's timing gives away. Only the game's moves
+and the computer players are proved never to panic. A panic elsewhere is caught and its change is
+undone, so a seat stays taken if that change was a disconnection.
 
-These hold for a table, in src/room.stet, if it's told the right connection and the right time. A
-person is *away* after they quit or run out of time, and the *steward* then moves for them. A game
-is *paused* if every person is away, and *deserted* if none is connected.
-- A move is made for a person only if their own connection sent it, or they're away. They're only
-  marked away if they quit or their time runs out.
-- Unless it's paused, a game only waits for a person who isn't away. Their clock runs while anyone
-  is connected. Every turn starts with three minutes, and nothing adds to a running clock unless a
-  move is made or taken back. The one exception is a turn that has run out in a deserted game, which
-  gets three more minutes when anyone resumes, however soon.
-- A game doesn't change while it's deserted. It's due to close 15 minutes after the last person
-  went, and no table is due to close while anyone is connected to it.
-- The steward and each computer player make their own choice of move, for their own seat. Their
-  moves are never refused, and they never go on moving for ever.
-- A computer player is never away, and never moves in a paused or deserted game. Computer players
-  leave when the last person's seat is gone, and the table is then due to close.
-- `join` and `invite` succeed just when there's no game, no clash of names and a seat to be had. A
-  refused one changes nothing. Only the last computer player at a full table makes way, and only for
-  a person. `dismiss` can only remove the computer player that it names.
-- A game is left as it is unless a move is made or taken back, and keeps the same players in the
-  same seats.
-- `undo` puts the game back exactly as it was before the last move that a person typed, and only for
-  that person. It's refused if that move was a second try, or if the steward has moved, a night has
-  fallen, a second market has opened or the game has ended since. A refused one changes nothing.
-  That it works in all other cases is only tested.
-- Nothing takes a game back past a night, or past the opening of more than one market, and `undo`
-  can't keep a game going for ever.
-- A key resumes the seat that has that key and no other, and a wrong one changes nothing.
-- A game that's played to its end leaves a result for just the people who played it.
-
-These hold for the results, in src/results.stet and `Lobby.resume`.
-- Of the stored results, a key finds only that of its own last game. It finds it for 15 minutes,
-  given the table's name, unless so many later games have ended that there's no room for it.
-- Resuming with a key that has no seat at the table gets no seat, changes no table and no result,
-  and tells nobody else anything.
-
-The compiler also refuses to print a seat's key once it's stored (src/seat_key.stet).
-
-## Where the proofs stop
-- "A refused one changes nothing" leaves out coming back. If you're away, a move, `undo` or any
-  other command for the table first brings you back, even if it's then refused. That restarts a
-  paused game, and so does `resume`. The steward may then move for someone else who is away, which
-  makes it too late for your `undo`.
-- The proofs take the markets' prices and buyers from the table in src/market.stet, and the weather
-  as it was rolled. Those are only tested.
-- They cover the game and the facts that it reports. Putting those into words, and drawing the
-  board, is only tested.
-- Code outside the rules and the computer players isn't proved free of panics, and a claim about a
-  table's state covers the calls that return. A panic there is caught at run time, and its change is
-  undone. If that change was a disconnection, the seat stays taken.
-- The frost's proof covers the functions that src/secrecy.stet names, and says nothing of timing. A
-  table's own messages are only tested, by playing two games whose frosts differ.
-- Results are found by a key's SHA-256 digest, and it's assumed that no two keys share one.
-- A new key is plain text in `Lobby.join`, which tells its owner. That nobody else hears it is only
-  tested, by comparing two lobbies whose keys differ, and by searching a session for any part of it.
-
-## What else is only tested
-- Whole games against a separate model, and that each game gets its own weather.
-- Reading commands, and passing each to the right table with the right connection.
-- That the clock is looked at, opening and closing tables, and slow or silent clients. Players leave
-  at every move of a whole game, and come and go at random. No game waits for one who has quit.
-- That silence never costs a seat, even in the middle of a line or on a full server.
-- That a move is refused if its player's return lets anyone else move first.
-- What `undo` tells and shows the table, and that it brings back a player who is away.
-- That a table keeps a game until its last move, and its computer players for the next game.
-- An easy player's habits, and how well and how quickly a hard one plays, including that it takes a
-  sure win at the last market.
-- That each result is handed from its table to src/results.stet, that its words are those the table
-  heard, and when `resume` shows it. Those are compared with a model, as players come and go.
-- test/run.stet plays fifty games at once against the built server. test/flood.stet finishes 10,001,
-  to see that the limit on results is 10,000.
+## What is only tested
+`stet test --scripts` checks the rest, and also plays whole games against a separate model.
+- Commands are read correctly and reach the right table, and the board and messages say what's true.
+- The prices, the buyers and the rolls of the weather are the right ones.
+- Time limits are acted on and tables close. Slow or departed players hold up no game, and silence
+  never costs a seat.
+- A move is refused if its player's return lets anyone else move first.
+- `undo` works whenever it should, and `resume` shows the result that the table heard.
+- Nobody else is told your key, and a table's other messages give away no frost.
+- An easy player keeps its habits. A hard one wins often, takes a sure win and answers quickly.
 
 ## The code
-In src/, `weather`, `yard`, `pit`, `market` and `game` are the rules, and do no input or output.
-`computer` asks `easy` or `hard` for a move, and shows them only what has been announced.
-`command`, `board`, `narration` and `help` are the text. `room` is one table of players, `lobby`
-holds all of them, `talk` serves a connection, and `timekeeper` enforces the time limits.
-`results` remembers how games ended, and `seat_key` guards the keys. `rulebook` and `secrecy` are
-only for the proofs.
+| In src/ | What it holds |
+|-|-|
+| `game`, `weather`, `yard`, `pit`, `market` | These are the rules, which do no input or output. |
+| `computer`, `easy`, `hard` | These choose a computer player's move. |
+| `command`, `refusal`, `board`, `narration`, `help` | These read and write the text. |
+| `room`, with its parts in room/ | This is one table: its seats, turns, clock and `undo`. |
+| `lobby`, `results`, `seat_key` | These keep all of the tables, how games ended, and the keys. |
+| `main`, `talk`, `timekeeper` | These serve the connections and enforce the time limits. |
+| `rulebook`, `room/terms`, `secrecy` | These are only for the proofs. |
+
+A module's tests are beside it. Those in src/scenes/ run the whole server on a simulated network and
+clock, and the scripts in test/ put the built server under load. [NOTES.md](NOTES.md) has the rules
+that must always hold, and the finer points.
