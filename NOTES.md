@@ -12,7 +12,7 @@ None.
 6. Nobody can hold up my game for good, whether they leave, stall or stop reading, and a computer player never holds it up at all.
 7. A computer player only makes legal moves, in its own turn and for itself, and never in a paused or deserted game. No table stays open for computer players alone.
 8. `undo` puts the board back exactly as it was before my move, with its water, blocks, workers, buyers and coins. It never takes back another person's move, and never goes back past a night, or past the opening of more than one market.
-9. Silence never costs me my seat, even in the middle of a line.
+9. Silence never costs me my seat, even in the middle of a line or on a full server.
 10. A turn that runs out while everyone is cut off is never lost.
 11. Nobody else is told my seat's key. Once my seat is gone, my key gets me no seat, shows me nothing of a later game, and changes nothing at any table.
 12. The result that I'm shown is that of the last game that I finished, just as the table saw it.
@@ -64,4 +64,4 @@ These are the ones that SPEC.md, README.md and the `rules` command (src/help.ste
 
 ### Connections
 - Anyone who is connected can open a table. If 10,000 deserted games are being kept, opening a table closes the one that has been deserted longest.
-- A mistyped line is explained, and the connection stays open. It's closed after a wrong key, 64 KB of unread output, a minute in which output can't be sent to it, or 30 silent minutes without a seat.
+- A mistyped line is explained, and the connection stays open. It's closed after a wrong key, a line that's too long, 64 KB of unread output, a minute in which output can't be sent to it, or 30 silent minutes without a seat.

@@ -100,9 +100,9 @@ opened since your move, or the game has ended.
 away, the game is *paused*. Typing `look`, a move or any other command for the table brings you
 back, even if it's then refused. If your return lets anyone else move first, your move isn't played.
 
-**If you quit or are cut off** during a game, connect again and type your `resume` line to get your
-seat back. A game with nobody connected is *deserted*, and is kept as it is for 15 minutes. For 15
-minutes after your game ends, the same line shows its result.
+**If you quit or are cut off** during a game, connect again and type your `resume` line. It gets your
+seat back until the game ends, and for 15 minutes after that it shows the result. A game with nobody
+connected is *deserted*, and is kept as it is for 15 minutes.
 
 ## Limits
 - Games and results are kept in memory, and end with the server.
@@ -129,13 +129,14 @@ minutes after your game ends, the same line shows its result.
 - **Sales.** A block is sold only by its owner, only once, and only with nothing on top of it. Only
   sales earn coins, at the market's price, and the most coins win.
 - **Turns.** The game accepts a move just when it's legal and in turn, and reports what happened. A
-  refused move changes nothing but bringing its player back. No game has endless moves, even with
-  `undo`.
+  refused move changes nothing, though typing it still brings you back, and so can restart a paused
+  game. No game has endless moves, even with `undo`.
 - **Secrets.** The board, the prompts and the news of a move give away no frost before it falls. A
   computer player always chooses a legal move, and it never depends on unannounced weather.
 - **Your seat.** Nobody moves for you unless you quit or run out of time, and a key resumes only its
-  own seat. Each turn starts with three minutes, and one that runs out in a deserted game gets three
-  more. Neither the steward nor a computer player moves in a paused or deserted game.
+  own seat. Neither the steward nor a computer player moves in a paused or deserted game.
+- **The clock.** Each turn starts with three minutes, and only gets more if it runs out while the
+  game is deserted.
 - **Undo.** It restores the game exactly as it was before your own last move. It never goes back
   past a night, or past the opening of more than one market.
 - **Results.** Of the stored results, a key finds only that of its own last game. A key that has no
