@@ -100,9 +100,9 @@ opened since your move, or the game has ended.
 away, the game is *paused*. Typing `look`, a move or any other command for the table brings you
 back, even if it's then refused. If your return lets anyone else move first, your move isn't played.
 
-**If you quit or are cut off** during a game, connect again and type your `resume` line. It gets your
-seat back until the game ends, and for 15 minutes after that it shows the result. A game with nobody
-connected is *deserted*, and is kept as it is for 15 minutes.
+**If you quit or are cut off** during a game, connect again and type your `resume` line. It gets
+your seat back until the game ends, and for 15 minutes after that it shows the result. A game with
+nobody connected is *deserted*, and is kept as it is for 15 minutes.
 
 ## Limits
 - Games and results are kept in memory, and end with the server.
